@@ -1,0 +1,1 @@
+// Accumulates winter chill for the blocks of an orchard, from their weather stations' hourly files.
