@@ -38,40 +38,83 @@ pub data Series {
 }
 
 pub fn fill(record: Record) -> Series {
-  var series = Series {}, next = Int(record.first)
+  spec readings = record.readings
+
+  // **No long gap is interpolated, and the rest lie between their readings.**
+  claim every used in result.temperatures { is_supported(used, readings) }
+  claim every gap in result.filled { is_filled_from(gap, readings) }
+
+  // **Every gap is reported.**
+  claim every i in 1..readings.size {
+    is_reported(readings[i - 1], readings[i], result.filled, result.refused)
+  }
+
+  // **Each hour counts once,** as a temperature or as missing.
+  claim every reading in readings { result.temperatures.has(reading) }
+  claim is_in_order(result.temperatures, record.first, record.last)
+  claim result.temperatures.size + result.refused.sum(gap => gap.hours)
+    == record.last + 1 - record.first
+  claim every gap in result.refused { is_unused(gap, result.temperatures) }
+
+  var temperatures = List<Reading>(), filled = List<FilledGap>(), refused = List<RefusedGap>()
+  var next = Int(record.first)
   for i, reading in record.readings {
-    missing = reading.hour - next
-    if i > 0 and 1 <= missing <= longest_filled_gap {
-      series.bridge(record.readings[i - 1], reading)
-    } else if missing > 0 {
-      series.refused.push(RefusedGap { first: Hour.from_number(next), hours: missing })
+    invariant next == if i == 0 { record.first } else { readings[i - 1].hour + 1 }
+    invariant every used in temperatures { is_supported(used, readings) }
+    invariant every gap in filled { is_filled_from(gap, readings) }
+    invariant every j in 1..i { is_reported(readings[j - 1], readings[j], filled, refused) }
+    invariant every j in 0..i { temperatures.has(readings[j]) }
+    invariant is_in_order(temperatures, record.first, next - 1)
+    invariant temperatures.size + refused.sum(gap => gap.hours) == next - record.first
+    invariant every gap in refused {
+      gap.first.number() + gap.hours <= next and is_unused(gap, temperatures)
     }
 
-    series.temperatures.push(reading)
+    missing = reading.hour - next
+    if i > 0 and 1 <= missing <= longest_filled_gap {
+      gap = bridge(record.readings[i - 1], reading)
+      temperatures.append(gap.readings())
+      filled.push(gap)
+    } else if missing > 0 {
+      refused.push(RefusedGap { first: Hour.from_number(next), hours: missing })
+    }
+
+    temperatures.push(reading)
     next = reading.hour + 1
   }
 
   if next <= record.last {
-    series.refused.push(RefusedGap { first: Hour.from_number(next), hours: record.last + 1 - next })
+    refused.push(RefusedGap { first: Hour.from_number(next), hours: record.last + 1 - next })
   }
 
-  series
+  Series { temperatures, filled, refused }
 }
 
-fn Series.bridge(edit self, before: Reading, after: Reading) {
-  steps = after.hour - before.hour
-  var temperatures = List<Celsius>()
-  for step in 1..steps {
-    celsius = interpolate(before.celsius, after.celsius, step, steps)
-    temperatures.push(celsius)
-    @temperatures.push(Reading { hour: before.hour + step, celsius })
-  }
+fn bridge(before: Reading, after: Reading) -> FilledGap {
+  require after.hour - before.hour >= 2
+  claim fills(result, before, after)
 
-  @filled.push(FilledGap {
+  steps = after.hour - before.hour
+  FilledGap {
     first: Hour.from_number(before.hour + 1),
     before: before.celsius,
     after: after.celsius,
-    temperatures,
+    temperatures: List.filled_by(
+      steps - 1,
+      i => interpolate(before.celsius, after.celsius, i + 1, steps),
+    ),
+  }
+}
+
+fn FilledGap.readings(self) -> List<Reading> {
+  claim result.size == @temperatures.size
+  claim every i, reading in result {
+    reading.hour == @first.number() + i and reading.celsius == @temperatures[i]
+  }
+
+  List.filled_by(@temperatures.size, i => Reading {
+    hour: @first.number() + i,
+    celsius: @temperatures[i],
   })
 }
 
@@ -81,4 +124,60 @@ fn interpolate(from: Celsius, to: Celsius, step: Int, steps: Int) -> Celsius {
   claim min(from, to) <= result <= max(from, to)
 
   Degrees.units(from.units + (to.units - from.units) * step / steps)
+}
+
+// The terms of the claims above. They say 6 themselves, so that they check `longest_filled_gap`.
+
+spec fn hours_between(before: Reading, after: Reading) -> Int { after.hour - before.hour - 1 }
+
+spec fn lies_between(celsius: Celsius, before: Reading, after: Reading) -> Bool {
+  before.celsius <= celsius <= after.celsius or after.celsius <= celsius <= before.celsius
+}
+
+// The temperature was measured, or else it's in a short gap and between the readings on either
+// side.
+spec fn is_supported(used: Reading, readings: [Reading]) -> Bool {
+  readings.has(used) or any i in 1..readings.size {
+    readings[i - 1].hour < used.hour < readings[i].hour
+      and hours_between(readings[i - 1], readings[i]) <= 6
+      and lies_between(used.celsius, readings[i - 1], readings[i])
+  }
+}
+
+spec fn fills(gap: FilledGap, before: Reading, after: Reading) -> Bool {
+  gap.first.number() == before.hour + 1
+    and gap.temperatures.size == hours_between(before, after)
+    and gap.before == before.celsius
+    and gap.after == after.celsius
+    and every celsius in gap.temperatures { lies_between(celsius, before, after) }
+}
+
+spec fn is_filled_from(gap: FilledGap, readings: [Reading]) -> Bool {
+  1 <= gap.temperatures.size <= 6
+    and any i in 1..readings.size { fills(gap, readings[i - 1], readings[i]) }
+}
+
+spec fn is_reported(
+  before: Reading,
+  after: Reading,
+  filled: [FilledGap],
+  refused: [RefusedGap],
+) -> Bool {
+  hours = hours_between(before, after)
+  if hours > 6 {
+    any gap in refused { gap.first.number() == before.hour + 1 and gap.hours == hours }
+  } else {
+    hours == 0 or any gap in filled { fills(gap, before, after) }
+  }
+}
+
+spec fn is_unused(gap: RefusedGap, temperatures: [Reading]) -> Bool {
+  gap.hours > 0 and every used in temperatures {
+    used.hour < gap.first.number() or used.hour >= gap.first.number() + gap.hours
+  }
+}
+
+pub spec fn is_in_order(readings: [Reading], first: Int, last: Int) -> Bool {
+  (every reading in readings { first <= reading.hour <= last })
+    and every i in 1..readings.size { readings[i - 1].hour < readings[i].hour }
 }
