@@ -1,6 +1,7 @@
 // Hours on the orchard's clock, which is a fixed distance from UTC all season.
 
 import time
+import zone
 
 // An hour as a count from the start of 1970. The range is that of a date, the years 0 to 9999.
 pub type HourNumber = Int where -719_528 * 24 <= it < (2_932_896 + 1) * 24
@@ -20,5 +21,12 @@ pub fn Hour.from_number(number: HourNumber) -> Hour {
 
 pub fn Hour.number(self) -> HourNumber { @date.day_number() * 24 + @of_day }
 
-expect "{Hour.from_number(25)}" == "1970-01-02 01:00"
-expect "{Hour.from_number(-1)}" == "1969-12-31 23:00"
+// Reads an ISO 8601 time, and returns the nearest hour on a clock that's `utc_offset_minutes` ahead
+// of UTC. A time with no offset of its own is already on that clock.
+pub fn parse(text: Str, utc_offset_minutes: time.Offset) -> HourNumber? {
+  parsed = try zone.parse_iso8601(text)
+  written = parsed.local_time()
+  shift = if parsed.offset is some(offset) { utc_offset_minutes * 60 - offset } else { 0 }
+  seconds = written.date.day_number() * 86_400 + written.time.ms_since_midnight() / 1000 + shift
+  HourNumber.of((seconds + 1800).floor_div(3600))
+}

@@ -1,0 +1,83 @@
+// Reads the text of one weather station's CSV file.
+
+import csv
+import time
+import ./hours { HourNumber }
+import ./units { Celsius, Degrees }
+
+// One line of a file. It has no temperature if the station noted the hour but took no reading.
+pub data Row { line: Size, hour: HourNumber, celsius: Celsius? }
+
+// What's wrong with a line. A case that holds text has the cell, or the name of the column.
+pub type Fault =
+  | bad_csv(Text)
+  | missing_column(Text)
+  | bad_time(Text)
+  | bad_temperature(Text)
+  | other_block(Text)
+
+Fault is Shown {
+  fn text(self) -> Text {
+    match self {
+      :bad_csv(reason) => reason
+      :missing_column(name) => "there's no column named {name}"
+      :bad_time(cell) => "\"{cell}\" isn't a time such as 2026-12-01 05:00"
+      :bad_temperature(cell) => "\"{cell}\" isn't a temperature from -90 to 60 °C"
+      :other_block(name) => "the row belongs to another block, \"{name}\""
+    }
+  }
+}
+
+pub data BadLine { line: Size, fault: Fault }
+
+// Returns the rows in the order that they're written. If the file says which block a row is from,
+// that has to be `block`.
+pub fn parse(text: Str, block: Str, utc_offset_minutes: time.Offset) -> List<Row> fails BadLine {
+  {
+    var reader = csv.named_reader(text, ','), rows = List<Row>()
+    reader.rename_columns(name => name.trim().lower_ascii())
+    time_column = find_column(reader, "time")
+    celsius_column = find_column(reader, "temp_c")
+
+    while reader.next() {
+      // A spreadsheet saves an empty row as a line of commas.
+      if reader.row.all(cell => cell.is_blank()) { continue }
+
+      line = reader.line
+      if reader.get("block") is some(name) and name.trim() != block {
+        fail BadLine { line, fault: :other_block(name.trim()) }
+      }
+
+      written = reader.row[time_column].trim()
+      hour = hours.parse(written, utc_offset_minutes)
+        else fail BadLine { line, fault: :bad_time(written) }
+      celsius = parse_celsius(reader.row[celsius_column].trim(), line)
+      rows.push(Row { line, hour, celsius })
+    }
+
+    rows
+  } catch csv.ParseError(e) {
+    fail BadLine { line: e.line, fault: :bad_csv("{e.kind.message()}") }
+  }
+}
+
+fn find_column(reader: csv.Reader, name: Str) -> Size fails BadLine {
+  reader.names.find_where(heading => heading == name)
+    else fail BadLine { line: reader.line, fault: :missing_column(name) }
+}
+
+// Returns none for the usual ways that loggers write "no reading". Any other number that's out of
+// range is refused, since it suggests that the plausible ones are wrong too, or are in Fahrenheit.
+fn parse_celsius(cell: Str, line: Size) -> Celsius? fails BadLine {
+  if ["", "na", "n/a", "nan"].any(marker => cell.equals_no_case_ascii(marker)) { return none }
+
+  if cell.to_float() is some(number) {
+    if number == -999.0 or number == -9999.0 { return none }
+    if Degrees.from_float(number, :half_even) is some(degrees)
+        and Celsius.of(degrees) is some(celsius) {
+      return celsius
+    }
+  }
+
+  fail BadLine { line, fault: :bad_temperature(cell) }
+}

@@ -1,0 +1,54 @@
+import ./hours { Hour }
+
+fn read(text: Str) -> List<Row> { parse(text, "north", 0) }
+
+fn read_cell(cell: Str) -> Celsius? { read("time,temp_c\n1970-01-01 00:00,{cell}\n")[0].celsius }
+
+test "columns are found by name, in a file as a spreadsheet saves it" {
+  text =
+    "\u{feff}RH, Temp_C ,Time\r\n90,\"-1.5\",1970-01-01 02:00\r\n,,\r\n\r\n91, 4 , 1970-01-01 01:00"
+  expect read(text)
+    == [Row { line: 2, hour: 2, celsius: -1.5 }, Row { line: 5, hour: 1, celsius: 4 }]
+}
+
+test "a logger's mark for no reading isn't a temperature" {
+  expect read_cell(each("", " ", "NA", "n/a", "NAN", "-999", "-9999.0")) is none
+}
+
+test "a temperature is rounded to a thousandth of a degree" {
+  expect read_cell("4.4444444") == 4.444
+  expect read_cell("-4.5555555") == -4.556
+}
+
+test "an impossible temperature is refused" {
+  cell = each("60.001", "-90.001", "99.9", "1e300", "inf", "4C", "cold")
+  expect read_cell(cell) fails BadLine { line: 2, fault: :bad_temperature(_) }
+  expect read_cell("60") == 60 and read_cell("-90") == -90
+}
+
+test "a bad file says where and why" {
+  expect read("") fails BadLine { line: 1, fault: :missing_column("time") }
+  expect read("time,temp_f\n") fails BadLine { line: 1, fault: :missing_column("temp_c") }
+  expect read("time,temp_c,TIME\n") fails BadLine { line: 1, fault: :bad_csv(_) }
+  expect read("time,temp_c\n\nnoon,4\n") fails BadLine { line: 3, fault: :bad_time("noon") }
+  expect read("time,temp_c\n2026-12-01 05:00,4,5\n") fails BadLine { line: 2, fault: :bad_csv(_) }
+}
+
+test "a row that names another block is refused" {
+  text = "block,time,temp_c\nnorth,2026-12-01 05:00,4\n"
+  expect read(text).size == 1
+  expect read(text + "south,2026-12-01 06:00,4\n") fails BadLine {
+    line: 3,
+    fault: :other_block("south"),
+  }
+}
+
+test "a row that's written reads back the same" (hour: HourNumber, celsius: Celsius) {
+  expect read("time,temp_c\n{Hour.from_number(hour)},{celsius}\n")
+    == [Row { line: 2, hour, celsius }]
+}
+
+test "no text causes a panic" (when: Text, temperature: Text, offset: time.Offset) {
+  _ = parse("time,temp_c\n{when},{temperature}", "north", offset) catch _ { [] }
+  _ = parse("time,temp_c\n2026-12-01 05:00,{temperature}", "north", offset) catch _ { [] }
+}
