@@ -1,0 +1,90 @@
+// Reads one block's files and works out its chill. Nothing here sees any other block.
+
+import io
+import system
+import tasks
+import time
+import ./hours { Hour }
+import ./merge { Conflict, Entry }
+import ./station { Fault }
+import ./totals { Chill }
+
+// An orchard block, and the paths of its station's files, in any order.
+pub data Block { name: Text, files: List<Text> }
+
+// A line of a file, counted from 1.
+pub data Place { path: Text, line: Size }
+
+Place is Shown {
+  fn text(self) -> Text { "{@path}:{@line}" }
+}
+
+// Why a block has no total.
+pub type Problem =
+  | unreadable(path: Text, reason: Text)
+  | bad_line(place: Place, fault: Fault)
+  // Two rows give different temperatures for one hour.
+  | conflict(hour: Hour, first: Place, second: Place)
+  // The block has no files, or they have only headings.
+  | no_rows
+
+Problem is Shown {
+  fn text(self) -> Text {
+    match self {
+      :unreadable(_, reason) => reason
+      :bad_line(place, fault) => "{place}: {fault}"
+      :conflict(hour, first, second) =>
+        "{first} and {second} give different temperatures for {hour}"
+      :no_rows => "there are no rows to count"
+    }
+  }
+}
+
+// A block gets a total only if all of its files could be used.
+pub type Outcome = counted(Chill) | failed(Problem)
+
+pub fn count(block: Block, utc_offset_minutes: time.Offset) -> Outcome fails NoAnswer {
+  // **Only its own readings.**
+  claim before read_file(path) { block.files.has(path) }
+  claim never uses files except [read_file]
+
+  :counted(chill_of(block, utc_offset_minutes) catch Problem(problem) { return :failed(problem) })
+}
+
+fn chill_of(block: Block, utc_offset_minutes: time.Offset) -> Chill fails Problem | NoAnswer {
+  var entries = List<Entry>()
+  for file, path in block.files {
+    rows = station.parse(
+      read_file(path),
+      block.name,
+      utc_offset_minutes,
+    ) catch station.BadLine(bad) {
+      fail Problem.bad_line(Place { path, line: bad.line }, bad.fault)
+    }
+
+    for row in rows { entries.push(Entry { file, row }) }
+  }
+
+  record = merge.merge(entries) catch Conflict { first, second } {
+    fail Problem.conflict(Hour.from_number(first.row.hour), block.place(first), block.place(second))
+  }
+
+  totals.accumulate(record else fail Problem.no_rows)
+}
+
+fn Block.place(self, entry: Entry) -> Place {
+  Place { path: @files[entry.file], line: entry.row.line }
+}
+
+fn read_file(path: Str) -> Text fails Problem | NoAnswer {
+  // Reading blocks the caller's thread, so its other work gets a turn before each file.
+  if tasks.sleep(0s) is not :woke { fail NoAnswer {} }
+
+  bytes = io.read(system.any_path(path)) catch e {
+    if e.reason is :canceled { fail NoAnswer {} }
+    fail Problem.unreadable(path, e.unquoted())
+  }
+
+  // Loggers often write a degree sign in Latin-1, in the heading of a column that isn't used.
+  bytes.utf8_lossy()
+}
