@@ -6,6 +6,21 @@ import ./src/blocks { Block, Outcome }
 // The result for one block.
 pub data Report { block: Text, outcome: Outcome }
 
+// A mistake in the list of blocks, which could put one block's readings under another's name.
+pub type Mixup =
+  | repeated_name(Text)
+  // One file is listed for two blocks, by the same path or through another that leads to it.
+  | shared_file(path: Text, first_block: Text, second_block: Text)
+
+Mixup is Shown {
+  fn text(self) -> Text {
+    match self {
+      :repeated_name(name) => "two blocks are named {name}"
+      :shared_file(path, first, second) => "{path} is listed for both {first} and {second}"
+    }
+  }
+}
+
 // Reads each block's files, and returns a report for each block, in the same order. A problem in
 // one block's files doesn't affect the others.
 //
@@ -14,7 +29,7 @@ pub data Report { block: Text, outcome: Outcome }
 //
 // Fails with NoAnswer if the call is canceled.
 export fn accumulate(orchard: [Block], utc_offset_minutes: time.Offset) waits -> List<Report>
-    fails NoAnswer {
+    fails Mixup | NoAnswer {
   // **Only its own readings.** Each report is what `count` returned for that block alone.
   claim if succeeds { result.size == orchard.size }
   claim if succeeds {
@@ -25,10 +40,24 @@ export fn accumulate(orchard: [Block], utc_offset_minutes: time.Offset) waits ->
     }
   }
 
+  check_separate(orchard)
+
   var reports = List<Report>()
   for block in orchard {
     reports.push(Report { block: block.name, outcome: blocks.count(block, utc_offset_minutes) })
   }
 
   reports
+}
+
+fn check_separate(orchard: [Block]) fails Mixup | NoAnswer {
+  var names = Set<Text>(), owners = Map<Text, Text>()
+  for block in orchard {
+    if not names.add(block.name) { fail Mixup.repeated_name(block.name) }
+
+    for path in block.files {
+      owner = owners.get_or_insert(blocks.identify_file(path), block.name)
+      if owner != block.name { fail Mixup.shared_file(path, owner, block.name) }
+    }
+  }
 }

@@ -95,3 +95,20 @@ test "a call that's out of time gives no reports" {
   write("a.csv", 0, 40, 6)
   expect tasks.within(0s, () => outcome_of(["a.csv"])) fails NoAnswer {}
 }
+
+test "a file can't be listed for two blocks, however it's spelled" {
+  write("data/a.csv", 0, 40, 6)
+  path = each("data/a.csv", "./data/a.csv", "data/../data/a.csv", "/here/data/a.csv")
+  orchard = [Block { name: "north", files: ["data/a.csv"] }, Block { name: "south", files: [path] }]
+  expect accumulate(orchard, 0) fails Mixup.shared_file(_, "north", "south")
+}
+
+test "a file that's listed twice for one block counts once" {
+  write("a.csv", 0, 40, 6)
+  expect outcome_of(["a.csv", "./a.csv"]) == outcome_of(["a.csv"])
+}
+
+test "two blocks can't have one name" {
+  orchard = [Block { name: "north", files: ["a.csv"] }, Block { name: "north", files: ["b.csv"] }]
+  expect accumulate(orchard, 0) fails Mixup.repeated_name("north")
+}

@@ -77,10 +77,8 @@ fn Block.place(self, entry: Entry) -> Place {
 }
 
 fn read_file(path: Str) -> Text fails Problem | NoAnswer {
-  // Reading blocks the caller's thread, so its other work gets a turn before each file.
-  if tasks.sleep(0s) is not :woke { fail NoAnswer {} }
-
-  bytes = io.read(system.any_path(path)) catch e {
+  give_way()
+  bytes = io.read(to_path(path)) catch e {
     if e.reason is :canceled { fail NoAnswer {} }
     fail Problem.unreadable(path, e.unquoted())
   }
@@ -88,3 +86,19 @@ fn read_file(path: Str) -> Text fails Problem | NoAnswer {
   // Loggers often write a degree sign in Latin-1, in the heading of a column that isn't used.
   bytes.utf8_lossy()
 }
+
+// Returns a name that's the same for all the paths that lead to a file, apart from hard links.
+pub fn identify_file(path: Str) -> Text fails NoAnswer {
+  give_way()
+
+  // A file that can't be found can't be read either, which `count` reports for its block.
+  io.real_path(to_path(path)) catch _ { path }
+}
+
+// A file operation blocks the caller's thread, so the caller's other work gets a turn before each.
+fn give_way() fails NoAnswer {
+  if tasks.sleep(0s) is not :woke { fail NoAnswer {} }
+}
+
+// The app that calls the library chooses the files, and it could read any of them itself.
+fn to_path(path: Str) -> Path { system.any_path(path) }
