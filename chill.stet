@@ -27,7 +27,7 @@ Mixup is Shown {
 // `utc_offset_minutes` is the orchard's standard time, such as -480 in California. Days and hours
 // are reported on that clock, and a time in a file is read on it unless it has its own offset.
 //
-// Fails with NoAnswer if the call is canceled.
+// A call that is canceled gives no reports.
 export fn accumulate(orchard: [Block], utc_offset_minutes: time.Offset) waits -> List<Report>
     fails Mixup | NoAnswer {
   // **Only its own readings.** Each report is what `count` returned for that block alone.

@@ -95,9 +95,10 @@ pub fn identify_file(path: Str) -> Text fails NoAnswer {
   io.real_path(to_path(path)) catch _ { path }
 }
 
-// A file operation blocks the caller's thread, so the caller's other work gets a turn before each.
+// File operations block the caller's thread, so this hands it back between them, once the call has
+// held it for a millisecond.
 fn give_way() fails NoAnswer {
-  if tasks.sleep(0s) is not :woke { fail NoAnswer {} }
+  if not tasks.yield_now() { fail NoAnswer {} }
 }
 
 // The app that calls the library chooses the files, and it could read any of them itself.

@@ -1,0 +1,197 @@
+//! Calls the library on real files, as a grower's app would.
+
+use std::fmt::Write;
+use std::future::Future;
+use std::path::{Path, PathBuf};
+use std::sync::Arc;
+use std::task::{Context, Wake, Waker};
+use std::{fs, thread};
+use stet_chill::stet::{block_on, Error};
+use stet_chill::{accumulate, Block, Chill, Mixup, Outcome, Problem, Report};
+
+/// A folder for one test's files, which is removed when the test ends.
+struct Folder(PathBuf);
+
+impl Folder {
+    fn new(test: &str) -> Folder {
+        let name = format!("{test}-{}", std::process::id());
+        let path = Path::new(env!("CARGO_TARGET_TMPDIR")).join(name);
+        fs::create_dir_all(&path).unwrap();
+        Folder(path)
+    }
+
+    fn path(&self, name: &str) -> String {
+        self.0.join(name).to_str().unwrap().into()
+    }
+
+    fn write(&self, name: &str, rows: &str) -> String {
+        fs::write(self.path(name), format!("time,temp_c\n{rows}")).unwrap();
+        self.path(name)
+    }
+
+    /// Writes a block's files for November to February, one for each day, at a steady temperature.
+    fn winter(&self, name: &str, celsius: i32) -> Block {
+        let mut files = Vec::new();
+        for (month, days) in [
+            ("2026-11", 30),
+            ("2026-12", 31),
+            ("2027-01", 31),
+            ("2027-02", 28),
+        ] {
+            for day in 1..=days {
+                let mut rows = String::new();
+                for hour in 0..24 {
+                    writeln!(rows, "{month}-{day:02} {hour:02}:00,{celsius}").unwrap();
+                }
+                files.push(self.write(&format!("{name}-{month}-{day}.csv"), &rows));
+            }
+        }
+        Block {
+            name: name.into(),
+            files,
+        }
+    }
+}
+
+impl Drop for Folder {
+    fn drop(&mut self) {
+        fs::remove_dir_all(&self.0).unwrap();
+    }
+}
+
+fn block(name: &str, file: &str) -> Block {
+    Block {
+        name: name.into(),
+        files: vec![file.into()],
+    }
+}
+
+fn chill(report: &Report) -> &Chill {
+    match &report.outcome {
+        Outcome::Counted(chill) => chill,
+        Outcome::Failed(problem) => panic!("{problem}"),
+    }
+}
+
+#[test]
+fn a_large_orchard_gives_each_block_its_own_total() {
+    let folder = Folder::new("large");
+    let orchard: Vec<_> = (0..50)
+        .map(|n| folder.winter(&format!("b{n}"), [6, 14][n % 2]))
+        .collect();
+
+    let reports = block_on(accumulate(&orchard, -480)).unwrap();
+    assert_eq!(reports.len(), 50);
+    for (n, report) in reports.iter().enumerate() {
+        let chill = chill(report);
+        assert_eq!(report.block, orchard[n].name);
+        assert_eq!(
+            (chill.days.len(), chill.filled.len(), chill.refused.len()),
+            (120, 0, 0)
+        );
+        assert!((chill.days[29].portions - [24.432564407894958, 0.0][n % 2]).abs() < 1e-9);
+    }
+}
+
+#[test]
+fn calls_on_several_threads_keep_their_blocks_apart() {
+    let folder = Folder::new("threads");
+    let orchards = [2, 6, 12, 14].map(|celsius| [folder.winter(&format!("b{celsius}"), celsius)]);
+    let alone = orchards
+        .each_ref()
+        .map(|orchard| block_on(accumulate(orchard, 0)).unwrap());
+
+    let together = thread::scope(|scope| {
+        let calls = orchards.each_ref().map(|orchard| {
+            let call = accumulate(orchard, 0);
+            scope.spawn(|| block_on(call).unwrap())
+        });
+        calls.map(|call| call.join().unwrap())
+    });
+    assert_eq!(together, alone);
+}
+
+struct IgnoreWakes;
+
+impl Wake for IgnoreWakes {
+    fn wake(self: Arc<Self>) {}
+}
+
+#[test]
+fn a_call_gives_way_between_files_and_can_be_dropped() {
+    let folder = Folder::new("waits");
+    // The call gives way about once a millisecond, and these 2,400 files take some tens of them.
+    let orchard: Vec<_> = (0..20)
+        .map(|n| folder.winter(&format!("b{n}"), 6))
+        .collect();
+    let waker = Waker::from(Arc::new(IgnoreWakes));
+
+    let mut call = Box::pin(accumulate(&orchard, 0));
+    for _ in 0..3 {
+        assert!(call
+            .as_mut()
+            .poll(&mut Context::from_waker(&waker))
+            .is_pending());
+    }
+    drop(call);
+
+    assert_eq!(
+        chill(&block_on(accumulate(&orchard, 0)).unwrap()[0])
+            .days
+            .len(),
+        120
+    );
+}
+
+#[test]
+fn a_mistyped_year_is_one_long_gap() {
+    let folder = Folder::new("year");
+    let file = folder.write("a.csv", "2026-12-01 00:00,4\n2926-12-01 01:00,4\n");
+
+    let reports = block_on(accumulate(&[block("north", &file)], 0)).unwrap();
+    let chill = chill(&reports[0]);
+    assert_eq!(
+        chill
+            .refused
+            .iter()
+            .map(|gap| gap.hours)
+            .collect::<Vec<_>>(),
+        [328_718 * 24]
+    );
+    assert_eq!(chill.days.len(), 328_719);
+}
+
+#[test]
+fn a_file_that_cannot_be_read_fails_its_block() {
+    let folder = Folder::new("unreadable");
+    for file in [
+        folder.path("lost.csv"),
+        folder.path(""),
+        String::new(),
+        "a\0b".into(),
+    ] {
+        let reports = block_on(accumulate(&[block("north", &file)], 0)).unwrap();
+        let Outcome::Failed(Problem::Unreadable { path, .. }) = &reports[0].outcome else {
+            panic!("{reports:?}");
+        };
+        assert_eq!(*path, file);
+    }
+}
+
+#[cfg(unix)]
+#[test]
+fn a_link_to_another_blocks_file_is_refused() {
+    let folder = Folder::new("link");
+    let file = folder.write("north.csv", "2026-12-01 00:00,4\n");
+    let link = folder.path("south.csv");
+    std::os::unix::fs::symlink(&file, &link).unwrap();
+
+    let result = block_on(accumulate(
+        &[block("north", &file), block("south", &link)],
+        0,
+    ));
+    assert!(matches!(
+        result,
+        Err(Error::Failed(Mixup::SharedFile { .. }))
+    ));
+}
