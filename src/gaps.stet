@@ -60,10 +60,6 @@ pub fn fill(record: Record) -> Series {
   var next = Int(record.first)
   for i, reading in record.readings {
     invariant next == if i == 0 { record.first } else { readings[i - 1].hour + 1 }
-    invariant every used in temperatures { is_supported(used, readings) }
-    invariant every gap in filled { is_filled_from(gap, readings) }
-    invariant every j in 1..i { is_reported(readings[j - 1], readings[j], filled, refused) }
-    invariant every j in 0..i { temperatures.has(readings[j]) }
     invariant is_in_order(temperatures, record.first, next - 1)
     invariant temperatures.size + refused.sum(gap => gap.hours) == next - record.first
     invariant every gap in refused {

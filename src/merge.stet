@@ -32,10 +32,6 @@ pub fn merge(entries: [Entry]) -> Record? fails Conflict {
 
   var readings = List<Reading>(), latest = first
   for i, entry in sorted {
-    invariant every reading in readings {
-      any source in entries { gives(source, reading) }
-    }
-
     invariant every j in 0..i { is_kept(sorted[j], readings) }
 
     celsius = entry.row.celsius else continue

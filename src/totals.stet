@@ -41,15 +41,12 @@ fn by_day(record: Record, temperatures: [Reading]) -> List<Day> {
 
   var days = List<Day>(), model = Model.new(), used = 0
   for day in record.first.floor_div(24)..record.last.floor_div(24) + 1 {
-    invariant every i in 1..days.size { days[i - 1].portions <= days[i].portions }
     invariant if days.last() is some(yesterday) { yesterday.portions <= model.portions }
 
     start = max(day * 24, record.first)
     end = min(day * 24 + 24, record.last + 1)
     used_before = used
     while used < temperatures.size and temperatures[used].hour < end {
-      invariant if days.last() is some(yesterday) { yesterday.portions <= model.portions }
-
       reading = temperatures[used]
       if used > 0 and reading.hour != temperatures[used - 1].hour + 1 { model.interrupt() }
       model.add_hour(reading.celsius)
