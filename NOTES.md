@@ -6,7 +6,7 @@
    reading to the next, that gap should be refused.
 2. **What does the model do at a refused gap?** Here banked portions stay, and the first stage
    starts again from nothing, since a warm spell in the gap could have destroyed it. Carrying it
-   over would give about one portion more for each such gap, at most.
+   over would give up to about one portion more for each such gap.
 3. **Can a block have two stations?** Here a block has one temperature for each hour. Two different
    ones fail the block, and aren't averaged. To compare stations, give each a block of its own.
 4. **When does the season begin?** Here the count runs from a block's first row to its last, so the
@@ -20,3 +20,19 @@
 5. No hour is counted twice, and none goes missing without my being told.
 6. The portions are those of the published dynamic model, so I can compare them with my variety's
    chill requirement.
+
+## Other rules that a user would notice
+- A reading counts for the nearest hour, and half past goes to the later one. So a file with several
+  readings an hour fails as soon as two of them differ.
+- A time that's only a date means midnight.
+- A temperature is rounded to a thousandth of a degree, and an interpolated one toward the earlier
+  reading.
+- Rows with no reading at the start or the end of a block's record are a refused gap, however short,
+  since there's nothing on one side to interpolate from.
+- A reading stands for the hour that begins at its time, so one at midnight belongs to the new day.
+- Every day from a block's first row to its last is listed, even if it has no readings. Hours before
+  the first row and after the last aren't counted as missing.
+- A block with no rows fails, and doesn't get a total of zero.
+- Headings may be in any case, and spaces around a heading or a cell are ignored. A block's name has
+  to match exactly.
+- The model takes 0 °C as 273 K, as the published version does.
