@@ -83,6 +83,8 @@ Proved, for every input:
   banked is from 0 to 1. A test tries them at every possible temperature.
 - A block's report comes from a function that's given that block alone, and reads only its files.
 
+The proofs about gaps assume that the merged readings are in order, which is checked on every call.
+
 Only tested:
 - Reading times and temperatures from the files, and passing them on to the steps above.
 - The values of the portions, and each day's date and missing hours. They're compared with a plain
