@@ -112,3 +112,57 @@ test "two blocks can't have one name" {
   orchard = [Block { name: "north", files: ["a.csv"] }, Block { name: "north", files: ["b.csv"] }]
   expect accumulate(orchard, 0) fails Mixup.repeated_name("north")
 }
+
+test "a shared file is noticed wherever it is in either list" {
+  for name in ["n1", "n2", "m", "s1", "s2", "both"] { write("{name}.csv", 0, 40, 6) }
+  var north: List<Text> = ["n1.csv", "n2.csv"], south: List<Text> = ["s1.csv", "s2.csv"]
+  north.insert(each(0..3), "both.csv")
+  path = each("both.csv", "./both.csv")
+  south.insert(each(0..3), path)
+  orchard = [
+    Block { name: "north", files: north },
+    Block { name: "middle", files: ["m.csv"] },
+    Block { name: "south", files: south },
+  ]
+  expect accumulate(orchard, 0) fails Mixup.shared_file(shared, "north", "south") and shared == path
+}
+
+test "blank rows at either end of a record are reported as missing" {
+  Fs.write_file("a.csv", "time,temp_c\n2026-12-01 22:00,\n2026-12-01 23:00,NA\n2026-12-02 00:00,4")
+  Fs.write_file("b.csv", "time,temp_c\n2026-12-02 01:00,5\n2026-12-03 02:00,-999\n")
+  north = chill(outcome_of(["a.csv", "b.csv"]))
+  expect north.refused.map(gap => "{gap.first} {gap.hours}")
+    == ["2026-12-01 22:00 2", "2026-12-02 02:00 25"]
+  expect north.days.map(day => "{day.date} {day.missing_hours}")
+    == ["2026-12-01 2", "2026-12-02 22", "2026-12-03 3"]
+  expect north.filled == []
+}
+
+test "a station that took no readings has its hours reported as missing" {
+  Fs.write_file("a.csv", "time,temp_c\n2026-12-01 05:00,\n2026-12-01 07:00,\n")
+  north = chill(outcome_of(["a.csv"]))
+  expect north.refused.map(gap => "{gap.first} {gap.hours}") == ["2026-12-01 05:00 3"]
+  expect north.days.map(day => (day.portions, day.missing_hours)) == [(0.0, 3)]
+}
+
+test "times with an offset are reported on the orchard's clock" {
+  Fs.write_file("a.csv", "time,temp_c\n2026-12-02T04:00Z,4\n2026-12-01T23:00-07:00,6\n")
+  (offset, gap_hour) = each(
+    (-480, "2026-12-01 21:00"),
+    (0, "2026-12-02 05:00"),
+    (330, "2026-12-02 11:00"),
+    (780, "2026-12-02 18:00"),
+  )
+  north = chill(accumulate([Block { name: "north", files: ["a.csv"] }], offset)[0].outcome)
+  expect north.filled.map(gap => "{gap.first}") == [gap_hour]
+  expect north.days.map(day => "{day.date}") == [gap_hour[..10]]
+}
+
+test "a file with a block column counts for that block, and for no other" {
+  Fs.write_file("a.csv", "block,time,temp_c\nnorth,2026-12-01 05:00,4\n")
+  expect chill(outcome_of(["a.csv"])).days.size == 1
+
+  name = each("south", "North", "nort", "north 2", "a.csv")
+  expect message(accumulate([Block { name, files: ["a.csv"] }], 0)[0].outcome)
+    == "a.csv:2: the row belongs to another block, \"north\""
+}
