@@ -33,6 +33,9 @@
 - Every day from a block's first row to its last is listed, even if it has no readings. Hours before
   the first row and after the last aren't counted as missing.
 - A block with no rows fails, and doesn't get a total of zero.
+- Two paths are the same file if they're spelled alike, or lead to one file by a symbolic or hard
+  link. All paths are looked up before any file is read. One that can't be fails its block, even if
+  the file could be read a moment later, since it might be another block's.
 - Headings may be in any case, and spaces around a heading or a cell are ignored. A block's name has
   to match exactly.
 - The model takes 0 °C as 273 K, as the published version does.

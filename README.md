@@ -91,7 +91,7 @@ Only tested:
   version of the published equations, but not with another chill calculator.
 - That interpolation follows a straight line.
 - Refusing readings that disagree, a row that names another block, and a file that's listed for two
-  blocks. A copy of a file or a hard link to it isn't noticed, unless it has a `block` column.
+  blocks. A copy of a file isn't noticed, unless it has a `block` column.
 - The Rust caller, awaiting and canceling, calls on several threads, and a failing disk.
 
 A hundred blocks with 30 years of hours each (530 MB) took about 4 seconds.

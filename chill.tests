@@ -1,6 +1,5 @@
 import system { FakeDisk }
 import tasks
-import ./src/blocks { Place, Problem }
 import ./src/hours { Hour }
 import ./src/totals { Chill }
 
@@ -165,4 +164,27 @@ test "a file with a block column counts for that block, and for no other" {
   name = each("south", "North", "nort", "north 2", "a.csv")
   expect message(accumulate([Block { name, files: ["a.csv"] }], 0)[0].outcome)
     == "a.csv:2: the row belongs to another block, \"north\""
+}
+
+test "a failing disk never lets one file count for two blocks" {
+  write("a.csv", 0, 40, 6)
+  path = each("a.csv", "./a.csv")
+  orchard = [Block { name: "north", files: ["a.csv"] }, Block { name: "south", files: [path] }]
+  simulate(() => {
+    reports = accumulate(orchard, 0) catch Mixup(_) { return }
+    expect path != "a.csv"  // One path in two lists is refused whatever the disk does.
+    expect reports.any(report => report.outcome is :failed(:unreadable(_, _)))
+  })
+}
+
+test "a file that can't be looked up fails its block, even if it can be read" {
+  write("a.csv", 0, 40, 6)
+  FileInfo.stat.answer_next(:failed(each(:other, :missing)))
+  expect outcome_of(["a.csv"]) is :failed(:unreadable("a.csv", _))
+  expect outcome_of(["a.csv"]) is :counted(_)
+}
+
+test "a path can't be listed for two blocks, even if there's no file there yet" {
+  orchard = [Block { name: "north", files: ["a.csv"] }, Block { name: "south", files: ["a.csv"] }]
+  expect accumulate(orchard, 0) fails Mixup.shared_file("a.csv", "north", "south")
 }

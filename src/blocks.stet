@@ -87,12 +87,17 @@ fn read_file(path: Str) -> Text fails Problem | NoAnswer {
   bytes.utf8_lossy()
 }
 
-// Returns a name that's the same for all the paths that lead to a file, apart from hard links.
-pub fn identify_file(path: Str) -> Text fails NoAnswer {
-  give_way()
+// What identifies a file, whichever path or link leads to it.
+pub data FileId { device: Int, inode: Int }
 
-  // A file that can't be found can't be read either, which `count` reports for its block.
-  io.real_path(to_path(path)) catch _ { path }
+// What was found at one of a block's paths.
+pub type Lookup = found(FileId) | unknown(reason: Text)
+
+pub fn look_up(path: Str) -> Lookup fails NoAnswer {
+  give_way()
+  found = io.stat(to_path(path)) catch e { return :unknown(e.unquoted()) }
+  stat = found else return :unknown(io.Error { path, reason: :missing }.unquoted())
+  :found(FileId { device: stat.device, inode: stat.inode })
 }
 
 // File operations block the caller's thread, so this hands it back between them, once the call has

@@ -195,3 +195,20 @@ fn a_link_to_another_blocks_file_is_refused() {
         Err(Error::Failed(Mixup::SharedFile { .. }))
     ));
 }
+
+#[test]
+fn a_hard_link_to_another_blocks_file_is_refused() {
+    let folder = Folder::new("hard-link");
+    let file = folder.write("north.csv", "2026-12-01 00:00,4\n");
+    let link = folder.path("south.csv");
+    fs::hard_link(&file, &link).unwrap();
+
+    let result = block_on(accumulate(
+        &[block("north", &file), block("south", &link)],
+        0,
+    ));
+    assert!(matches!(
+        result,
+        Err(Error::Failed(Mixup::SharedFile { .. }))
+    ));
+}
