@@ -25,6 +25,20 @@ export fn accumulate(orchard: [Block], utc_offset_minutes: time.Offset) waits ->
     }
   }
 
+  // **No file counts for two blocks.**
+  claim if succeeds {
+    every i in 0..orchard.size {
+      every j in 0..i {
+        are_listed_apart(orchard[j], orchard[i])
+          and if result[j].outcome is :counted(_) and result[i].outcome is :counted(_) {
+            were_found_apart(orchard[j], orchard[i])
+          }
+      }
+    }
+  }
+
+  claim never uses files except [blocks.look_up, blocks.count]
+
   found = orchard.map(block => look_up_files(block))
   prove every i, listing in found { lists(listing, orchard[i]) }
   check_separate(found)
@@ -34,6 +48,12 @@ export fn accumulate(orchard: [Block], utc_offset_minutes: time.Offset) waits ->
     invariant reports.size == i
     invariant every j, report in reports {
       report.block == orchard[j].name and is_outcome_of(orchard[j], report.outcome)
+    }
+
+    invariant every j, report in reports {
+      if report.outcome is :counted(_) {
+        every file in found[j].files { file.lookup is :found(_) }
+      }
     }
 
     // A file that wasn't identified could be another block's, even if it can be read now.
@@ -60,4 +80,21 @@ spec fn is_outcome_of(block: Block, outcome: Outcome) -> Bool {
     or (outcome is :failed(:unreadable(path, reason))
       and block.files.has(path)
       and was_looked_up(File { path, lookup: :unknown(reason) }))
+}
+
+spec fn are_listed_apart(a: Block, b: Block) -> Bool {
+  a.name != b.name and every path in a.files { not b.files.has(path) }
+}
+
+// Each path of one block was found to lead to another file than each path of the other.
+spec fn were_found_apart(a: Block, b: Block) -> Bool {
+  every one in a.files {
+    every other in b.files {
+      any blocks.look_up(first) returned :found(first_id) {
+        first == one and any blocks.look_up(second) returned :found(second_id) {
+          second == other and first_id != second_id
+        }
+      }
+    }
+  }
 }

@@ -94,6 +94,11 @@ pub data FileId { device: Int, inode: Int }
 pub type Lookup = found(FileId) | unknown(reason: Text)
 
 pub fn look_up(path: Str) -> Lookup fails NoAnswer {
+  claim before to_path(given) { given == path }
+  claim if succeeds and result is :found(id) {
+    last io.stat returned some(stat) and stat.device == id.device and stat.inode == id.inode
+  }
+
   give_way()
   found = io.stat(to_path(path)) catch e { return :unknown(e.unquoted()) }
   stat = found else return :unknown(io.Error { path, reason: :missing }.unquoted())

@@ -44,12 +44,59 @@ pub fn Listing.first_unknown(self) -> Problem? {
 }
 
 pub fn check_separate(listings: [Listing]) fails Mixup {
+  // **Two blocks that have a name or a file in common are refused, and no others are.**
+  claim succeeds == every i in 0..listings.size {
+    every j in 0..i { are_separate(listings[j], listings[i]) }
+  }
+
   // Paths are compared too, since a logger may create or replace a file between two lookups.
   var names = Set<Text>(), by_path = Map<Text, Text>(), by_id = Map<FileId, Text>()
-  for listing in listings {
+  for i, listing in listings {
+    invariant every name: Text {
+      names.has(name) == any j in 0..i { listings[j].name == name }
+    }
+
+    invariant every j in 0..i {
+      every k in 0..j { are_separate(listings[k], listings[j]) }
+    }
+
+    invariant every j in 0..i {
+      every file in listings[j].files { is_owned(file, listings[j].name, by_path, by_id) }
+    }
+
+    invariant every path, owner in by_path {
+      any j in 0..i {
+        listings[j].name == owner and any file in listings[j].files { file.path == path }
+      }
+    }
+
+    invariant every id, owner in by_id {
+      any j in 0..i {
+        listings[j].name == owner and any file in listings[j].files { file.lookup == :found(id) }
+      }
+    }
+
     if not names.add(listing.name) { fail Mixup.repeated_name(listing.name) }
 
-    for file in listing.files {
+    for n, file in listing.files {
+      invariant every j in 0..i {
+        every other in listings[j].files { is_owned(other, listings[j].name, by_path, by_id) }
+      }
+
+      invariant every m in 0..n { is_owned(listing.files[m], listing.name, by_path, by_id) }
+      invariant every path, owner in by_path {
+        any j in 0..i + 1 {
+          listings[j].name == owner and any other in listings[j].files { other.path == path }
+        }
+      }
+
+      invariant every id, owner in by_id {
+        any j in 0..i + 1 {
+          listings[j].name == owner
+            and any other in listings[j].files { other.lookup == :found(id) }
+        }
+      }
+
       path_owner = by_path.get_or_insert(file.path, listing.name)
       if path_owner != listing.name { fail Mixup.shared_file(file.path, path_owner, listing.name) }
 
@@ -70,4 +117,23 @@ pub spec fn lists(listing: Listing, block: Block) -> Bool {
   listing.name == block.name
     and listing.files.size == block.files.size
     and every i, file in listing.files { file.path == block.files[i] and was_looked_up(file) }
+}
+
+pub spec fn are_separate(a: Listing, b: Listing) -> Bool {
+  a.name != b.name and every one in a.files {
+    every other in b.files { not is_same_file(one, other) }
+  }
+}
+
+spec fn is_same_file(a: File, b: File) -> Bool {
+  a.path == b.path or (a.lookup is :found(_) and a.lookup == b.lookup)
+}
+
+spec fn is_owned(
+  file: File,
+  name: Str,
+  by_path: Map<Text, Text>,
+  by_id: Map<FileId, Text>,
+) -> Bool {
+  by_path.get(file.path) == name and if file.lookup is :found(id) { by_id.get(id) == name }
 }
