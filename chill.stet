@@ -2,6 +2,7 @@
 
 import time
 import ./src/blocks { Block, Outcome }
+import ./src/hours
 import ./src/listings { File, Mixup, check_separate, lists, look_up_files, was_looked_up }
 
 // The result for one block.
@@ -36,6 +37,9 @@ export fn accumulate(orchard: [Block], utc_offset_minutes: time.Offset) waits ->
       }
     }
   }
+
+  // **Every time is read on the orchard's clock.**
+  claim before hours.parse(_, offset) { offset == utc_offset_minutes }
 
   claim never uses files except [blocks.look_up, blocks.count]
 

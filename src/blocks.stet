@@ -48,12 +48,32 @@ pub fn count(block: Block, utc_offset_minutes: time.Offset) -> Outcome fails NoA
   claim before read_file(path) { block.files.has(path) }
   claim never uses files except [read_file]
 
+  // **A file is parsed as this block's,** so a row that names another is refused.
+  claim before station.parse(text, name, _) {
+    name == block.name and last read_file returned contents and contents == text
+  }
+
+  // **Every row of every file counts,** even one with no reading, and nothing else does.
+  claim before totals.accumulate(record) {
+    last merge.merge(entries) returned some(merged)
+      and merged == record
+      and are_the_parsed_rows(entries)
+      and every path in block.files { was_parsed(path) }
+  }
+
+  claim if succeeds and result is :counted(chill) {
+    last totals.accumulate returned accumulated and identical(chill, accumulated)
+  }
+
   :counted(chill_of(block, utc_offset_minutes) catch Problem(problem) { return :failed(problem) })
 }
 
 fn chill_of(block: Block, utc_offset_minutes: time.Offset) -> Chill fails Problem | NoAnswer {
   var entries = List<Entry>()
   for file, path in block.files {
+    invariant are_the_parsed_rows(entries)
+    invariant every i in 0..file { was_parsed(block.files[i]) }
+
     rows = station.parse(
       read_file(path),
       block.name,
@@ -77,6 +97,11 @@ fn Block.place(self, entry: Entry) -> Place {
 }
 
 fn read_file(path: Str) -> Text fails Problem | NoAnswer {
+  claim before to_path(given) { given == path }
+  claim if succeeds {
+    last io.read returned contents and result == contents.utf8_lossy()
+  }
+
   give_way()
   bytes = io.read(to_path(path)) catch e {
     if e.reason is :canceled { fail NoAnswer {} }
@@ -113,3 +138,23 @@ fn give_way() fails NoAnswer {
 
 // The app that calls the library chooses the files, and it could read any of them itself.
 fn to_path(path: Str) -> Path { system.any_path(path) }
+
+// The terms of the claims above.
+
+spec fn was_parsed(path: Str) -> Bool {
+  any read_file(given) returned contents {
+    given == path and station.parse(text: contents) returned _
+  }
+}
+
+// The entries hold each row that has been parsed so far, and no other.
+spec fn are_the_parsed_rows(entries: [Entry]) -> Bool {
+  (every station.parse returned rows {
+    every row in rows {
+      any entry in entries { entry.row == row }
+    }
+  })
+    and every entry in entries {
+      any station.parse returned rows { rows.has(entry.row) }
+    }
+}
