@@ -26,6 +26,24 @@ pub fn merge(entries: [Entry]) -> Record? fails Conflict {
 
   claim if succeeds { (result is none) == entries.is_empty() }
 
+  // **The record runs from the earliest row to the latest,** so no hour outside is called missing.
+  claim if succeeds and result is some(record) {
+    entries.any(entry => entry.row.hour == record.first)
+      and entries.any(entry => entry.row.hour == record.last)
+  }
+
+  // **Rows are refused only if two of them disagree,** and the failure names those two.
+  claim fails == any a in entries {
+    any b in entries { disagree(a, b) }
+  }
+
+  claim if fails Conflict { first: a, second: b } {
+    entries.has(a) and entries.has(b) and disagree(a, b)
+  }
+
+  // This shows that the readings are always in the order that a Record requires.
+  claim never panics
+
   sorted = entries.sorted_by(entry => entry.row.hour)
   first = try sorted.first()
   last = try sorted.last()
@@ -33,6 +51,15 @@ pub fn merge(entries: [Entry]) -> Record? fails Conflict {
   var readings = List<Reading>(), latest = first
   for i, entry in sorted {
     invariant every j in 0..i { is_kept(sorted[j], readings) }
+    invariant sorted.has(latest)
+    invariant if readings.last() is some(reading) { gives(latest, reading) }
+    invariant every reading in readings {
+      any j in 0..i { gives(sorted[j], reading) }
+    }
+
+    invariant every j in 0..readings.size {
+      every k in 0..j { readings[k].hour < readings[j].hour }
+    }
 
     celsius = entry.row.celsius else continue
     if readings.last() is some(previous) and previous.hour == entry.row.hour {
@@ -52,4 +79,11 @@ spec fn gives(entry: Entry, reading: Reading) -> Bool {
 
 spec fn is_kept(entry: Entry, readings: [Reading]) -> Bool {
   entry.row.celsius is none or any reading in readings { gives(entry, reading) }
+}
+
+spec fn disagree(a: Entry, b: Entry) -> Bool {
+  a.row.hour == b.row.hour
+    and a.row.celsius is some(one)
+    and b.row.celsius is some(other)
+    and one != other
 }
