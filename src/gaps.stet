@@ -43,6 +43,7 @@ pub fn fill(record: Record) -> Series {
   // **No long gap is interpolated, and the rest lie between their readings.**
   claim every used in result.temperatures { is_supported(used, readings) }
   claim every gap in result.filled { is_filled_from(gap, readings) }
+  claim every gap in result.filled { is_straight(gap) }
 
   // **Every gap is reported.**
   claim every i in 1..readings.size {
@@ -55,6 +56,18 @@ pub fn fill(record: Record) -> Series {
   claim result.temperatures.size + result.refused.sum(gap => gap.hours)
     == record.last + 1 - record.first
   claim every gap in result.refused { is_unused(gap, result.temperatures) }
+  claim are_in_order(result.refused, record.first, record.last)
+
+  // **No hour goes missing untold,** at either end of the record or between.
+  claim every hour in record.first..record.last + 1 {
+    is_accounted_for(hour, result.temperatures, result.refused)
+  }
+
+  // **The filled gaps show the temperatures that were used,** and none is listed twice.
+  claim every gap in result.filled { is_used(gap, result.temperatures) }
+  claim every i in 1..result.filled.size {
+    result.filled[i - 1].first.number() < result.filled[i].first.number()
+  }
 
   var temperatures = List<Reading>(), filled = List<FilledGap>(), refused = List<RefusedGap>()
   var next = Int(record.first)
@@ -65,6 +78,10 @@ pub fn fill(record: Record) -> Series {
     invariant every gap in refused {
       gap.first.number() + gap.hours <= next and is_unused(gap, temperatures)
     }
+
+    invariant are_in_order(refused, record.first, next - 1)
+    invariant every hour in record.first..next { is_accounted_for(hour, temperatures, refused) }
+    invariant every gap in filled { gap.first.number() < next and is_used(gap, temperatures) }
 
     missing = reading.hour - next
     if i > 0 and 1 <= missing <= longest_filled_gap {
@@ -88,7 +105,7 @@ pub fn fill(record: Record) -> Series {
 
 fn bridge(before: Reading, after: Reading) -> FilledGap {
   require after.hour - before.hour >= 2
-  claim fills(result, before, after)
+  claim fills(result, before, after) and is_straight(result)
 
   steps = after.hour - before.hour
   FilledGap {
@@ -118,6 +135,7 @@ fn FilledGap.readings(self) -> List<Reading> {
 fn interpolate(from: Celsius, to: Celsius, step: Int, steps: Int) -> Celsius {
   require 0 < step < steps
   claim min(from, to) <= result <= max(from, to)
+  claim is_on_line(result, from, to, step, steps)
 
   Degrees.units(from.units + (to.units - from.units) * step / steps)
 }
@@ -148,6 +166,17 @@ spec fn fills(gap: FilledGap, before: Reading, after: Reading) -> Bool {
     and every celsius in gap.temperatures { lies_between(celsius, before, after) }
 }
 
+// It's less than a thousandth of a degree from the exact point.
+spec fn is_on_line(celsius: Celsius, from: Celsius, to: Celsius, step: Int, steps: Int) -> Bool {
+  -steps < celsius.units * steps - from.units * (steps - step) - to.units * step < steps
+}
+
+spec fn is_straight(gap: FilledGap) -> Bool {
+  every i, celsius in gap.temperatures {
+    is_on_line(celsius, gap.before, gap.after, i + 1, gap.temperatures.size + 1)
+  }
+}
+
 spec fn is_filled_from(gap: FilledGap, readings: [Reading]) -> Bool {
   1 <= gap.temperatures.size <= 6
     and any i in 1..readings.size { fills(gap, readings[i - 1], readings[i]) }
@@ -171,6 +200,28 @@ spec fn is_unused(gap: RefusedGap, temperatures: [Reading]) -> Bool {
   gap.hours > 0 and every used in temperatures {
     used.hour < gap.first.number() or used.hour >= gap.first.number() + gap.hours
   }
+}
+
+spec fn is_used(gap: FilledGap, temperatures: [Reading]) -> Bool {
+  every i, celsius in gap.temperatures {
+    any used in temperatures {
+      used.hour == gap.first.number() + i and used.celsius == celsius
+    }
+  }
+}
+
+spec fn is_accounted_for(hour: Int, temperatures: [Reading], refused: [RefusedGap]) -> Bool {
+  (any used in temperatures { used.hour == hour })
+    or any gap in refused { gap.first.number() <= hour < gap.first.number() + gap.hours }
+}
+
+spec fn are_in_order(refused: [RefusedGap], first: Int, last: Int) -> Bool {
+  (every gap in refused {
+    first <= gap.first.number() and gap.first.number() + gap.hours <= last + 1
+  })
+    and every i in 1..refused.size {
+      refused[i - 1].first.number() + refused[i - 1].hours <= refused[i].first.number()
+    }
 }
 
 pub spec fn is_in_order(readings: [Reading], first: Int, last: Int) -> Bool {
