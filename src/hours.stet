@@ -24,9 +24,24 @@ pub fn Hour.number(self) -> HourNumber { @date.day_number() * 24 + @of_day }
 // Reads an ISO 8601 time, and returns the nearest hour on a clock that's `utc_offset_minutes` ahead
 // of UTC. A time with no offset of its own is already on that clock.
 pub fn parse(text: Str, utc_offset_minutes: time.Offset) -> HourNumber? {
+  // **The hour is the nearest one,** and half past goes to the later.
+  claim if result is some(hour) {
+    zone.parse_iso8601(text) is some(given)
+      and -1_800_000 <= ms_on_clock(given, utc_offset_minutes) - hour * 3_600_000 < 1_800_000
+  }
+
   parsed = try zone.parse_iso8601(text)
   written = parsed.local_time()
   shift = if parsed.offset is some(offset) { utc_offset_minutes * 60 - offset } else { 0 }
   seconds = written.date.day_number() * 86_400 + written.time.ms_since_midnight() / 1000 + shift
   HourNumber.of((seconds + 1800).floor_div(3600))
+}
+
+// The milliseconds from the start of 1970 to this time, on the orchard's clock.
+spec fn ms_on_clock(given: zone.ParsedTime, utc_offset_minutes: Int) -> Int {
+  local = given.local_time()
+  written = local.date.day_number() * 86_400_000 + local.time.ms_since_midnight()
+  seconds_east = given.offset else return written
+  utc = written - seconds_east * 1000
+  utc + utc_offset_minutes * 60_000
 }

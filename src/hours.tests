@@ -31,3 +31,18 @@ test "an impossible or ambiguous time is refused" {
   expect shown(text, 0) is none
   expect shown("0000-01-01T00:00Z", -60) is none
 }
+
+// This writes the time by way of a Moment, so it shares no arithmetic with `parse`.
+test "a time in UTC is within half an hour of its hour" (seconds: i32, offset: time.Offset) {
+  hour = parse(time.format(Moment.from_seconds(seconds)), offset) else panic("the time is valid")
+  expect -1800 <= Int(seconds) + offset * 60 - hour * 3600 < 1800
+}
+
+test "a time that's only a date is midnight" {
+  expect shown("2026-12-01", each(-480, 0, 330)) == "2026-12-01 00:00"
+}
+
+test "the first and last hours of the calendar are read" {
+  text = each("0000-01-01 00:00", "9999-12-31 23:00")
+  expect shown(text, 0) == text
+}

@@ -33,6 +33,14 @@ pub data BadLine { line: Size, fault: Fault }
 // Returns the rows in the order that they're written. If the file says which block a row is from,
 // that has to be `block`.
 pub fn parse(text: Str, block: Str, utc_offset_minutes: time.Offset) -> List<Row> fails BadLine {
+  // **A row is kept once its time has been read,** whether or not it has a temperature.
+  claim if succeeds { result.size == hours.parse.calls.size }
+  claim if succeeds {
+    every row in result {
+      any hours.parse returned hour { hour == row.hour }
+    }
+  }
+
   {
     var reader = csv.named_reader(text, ','), rows = List<Row>()
     reader.rename_columns(name => name.trim().lower_ascii())
@@ -40,6 +48,11 @@ pub fn parse(text: Str, block: Str, utc_offset_minutes: time.Offset) -> List<Row
     celsius_column = find_column(reader, "temp_c")
 
     while reader.next() {
+      invariant rows.size == hours.parse.calls.size
+      invariant every row in rows {
+        any hours.parse returned hour { hour == row.hour }
+      }
+
       // A spreadsheet saves an empty row as a line of commas.
       if reader.row.all(cell => cell.is_blank()) { continue }
 

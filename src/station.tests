@@ -52,3 +52,27 @@ test "no text causes a panic" (when: Text, temperature: Text, offset: time.Offse
   _ = parse("time,temp_c\n{when},{temperature}", "north", offset) catch _ { [] }
   _ = parse("time,temp_c\n2026-12-01 05:00,{temperature}", "north", offset) catch _ { [] }
 }
+
+test "a row is checked for its block even if it has no reading, or no name" {
+  (name, cell) = each(("south", ""), ("", "4"), ("North", "4"))
+  text = "time,temp_c, BLOCK \n2026-12-01 05:00,4, north \n2026-12-01 06:00,{cell},{name}\n"
+  expect read(text) fails BadLine { line: 3, fault: :other_block(found) } and found == name
+}
+
+test "a reading with no time is refused, and not skipped" {
+  expect read("time,temp_c\n,4\n") fails BadLine { line: 2, fault: :bad_time("") }
+}
+
+test "a broken line can't hide the rows after it" {
+  text = each(
+    "time,temp_c,note\r2026-12-01 05:00,4,\r2026-12-01 06:00,5,\r",
+    "time,temp_c,note\n2026-12-01 05:00,4,\"frost\n2026-12-01 06:00,5,\n",
+    "time,temp_c,note\n2026-12-01 05:00\n2026-12-01 06:00,5,\n",
+  )
+  expect read(text) fails BadLine { fault: :bad_csv(_), .. }
+}
+
+test "a number that's close to a mark for no reading is refused" {
+  cell = each("-99.9", "-998", "-999.5", "999", "9999", "-99999")
+  expect read_cell(cell) fails BadLine { line: 2, fault: :bad_temperature(_) }
+}
