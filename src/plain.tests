@@ -1,0 +1,56 @@
+// A slow, plain version of the library, for tests to compare it with. It calls none of its code.
+
+import ./units { Celsius }
+
+// Works out each day the slow way, with a slot for every hour and the equations as they're
+// published.
+pub fn days(first: Int, slots: [Int?]) -> List<(Int, F64, Int)> {
+  var listed = List<(Int, F64, Int)>(), x = 0.0, total = 0.0, missing = 0
+  for i in 0..slots.size {
+    if temperature(slots, i) is some(units) {
+      k = F64(units) / 1000.0 + 273.0
+      xs = 139500.0 / 2.567e18 * ((12888.8 - 4153.5) / k).exp()
+      x = xs - (xs - x) * (-2.567e18 * (-12888.8 / k).exp()).exp()
+      if x >= 1.0 {
+        xi = 1.0 / (1.0 + (1.6 * 277.0 * (277.0 - k) / k).exp())
+        (total, x) = (total + x * xi, x * (1.0 - xi))
+      }
+    } else {
+      (x, missing) = (0.0, missing + 1)
+    }
+
+    if (first + i).floor_mod(24) == 23 or i == slots.size - 1 {
+      listed.push(((first + i).floor_div(24), total, missing))
+      missing = 0
+    }
+  }
+
+  listed
+}
+
+pub fn temperature(slots: [Int?], at: Size) -> Int? {
+  if slots[at] is some(units) { return units }
+  left = try slots[..at].find_last_where(slot => slot is not none)
+  right = at + try slots[at..].find_where(slot => slot is not none)
+  if slots[left..right].count(slot => slot is none) > 6 { return none }
+  (from, to) = (try slots[left], try slots[right])
+  from + (to - from) * (at - left) / (right - left)
+}
+
+pub type Length = Int where 0 <= it <= 40
+pub type Spell = chilly(Length, u8) | any_weather(Celsius) | short_outage(u8) | outage(Length)
+
+// Returns each hour's reading, in thousandths of a degree.
+pub fn slots(spells: [Spell]) -> List<Int?> {
+  var found = List<Int?>()
+  for spell in spells {
+    match spell {
+      :chilly(hours, warmth) => found.grow_by(hours, 2_000 + Int(warmth) * 37)
+      :any_weather(celsius) => found.push(celsius.units)
+      :short_outage(hours) => found.grow_by(hours % 9, none)
+      :outage(hours) => found.grow_by(hours, none)
+    }
+  }
+
+  found
+}
