@@ -188,3 +188,37 @@ test "a path can't be listed for two blocks, even if there's no file there yet" 
   orchard = [Block { name: "north", files: ["a.csv"] }, Block { name: "south", files: ["a.csv"] }]
   expect accumulate(orchard, 0) fails Mixup.shared_file("a.csv", "north", "south")
 }
+
+test "a call that's canceled during its last read gives no reports" {
+  write("a.csv", 0, 40, 6)
+  Fs.read.answer_next(:canceled)
+  expect outcome_of(["a.csv"]) fails NoAnswer {}
+}
+
+test "a file that's found but can't be read fails its block" {
+  write("a.csv", 0, 40, 6)
+  write("b.csv", 40, 80, 6)
+  Fs.read.answer_next(each(:failed(:denied), :failed(:missing), :timed_out))
+  expect outcome_of(["a.csv", "b.csv"]) is :failed(:unreadable("a.csv", _))
+}
+
+test "a byte that isn't UTF-8 isn't dropped from a temperature" {
+  Fs.files["a.csv"] = concat(["time,temp_c\n2026-12-01 05:00,1", [0xff], "5\n"])
+  expect outcome_of(["a.csv"]) is :failed(:bad_line(_, :bad_temperature(_)))
+}
+
+test "each refusal is put in words" {
+  (text, words) = each(
+    ("time,temp_c\n", "there are no rows to count"),
+    ("time,temp_f\n", "a.csv:1: there's no column named temp_c"),
+    ("time,temp_c\nnoon,4\n", "a.csv:2: \"noon\" isn't a time such as 2026-12-01 05:00"),
+    ("time,temp_c\n\"4\n", "a.csv:2: a quote isn't closed"),
+  )
+  Fs.write_file("a.csv", text)
+  expect message(outcome_of(["a.csv"])) == words
+}
+
+expect "{Mixup.repeated_name("north")}" == "two blocks are named north"
+
+expect "{Mixup.shared_file("a.csv", "north", "south")}"
+  == "a.csv is listed for both north and south"

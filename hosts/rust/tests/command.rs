@@ -1,5 +1,7 @@
 //! Runs the built caller.
 
+use std::fs;
+use std::path::Path;
 use std::process::{Command, Output};
 
 const SAMPLE: &str = concat!(env!("CARGO_MANIFEST_DIR"), "/../../sample");
@@ -53,4 +55,53 @@ fn bad_arguments_print_no_totals() {
             "{args:?}"
         );
     }
+}
+
+/// Runs the caller on an orchard of these files, each given as its path and its rows.
+fn run_on(test: &str, files: &[(&str, &str)], offset: &str) -> Output {
+    let name = format!("{test}-{}", std::process::id());
+    let folder = Path::new(env!("CARGO_TARGET_TMPDIR")).join(name);
+    for (path, rows) in files {
+        let path = folder.join(path);
+        fs::create_dir_all(path.parent().unwrap()).unwrap();
+        fs::write(path, format!("time,temp_c\n{rows}")).unwrap();
+    }
+    let output = run(&[folder.to_str().unwrap(), offset]);
+    fs::remove_dir_all(folder).unwrap();
+    output
+}
+
+#[test]
+fn prints_times_on_the_orchards_clock() {
+    let files = [
+        ("hill/a.csv", "2026-12-02T04:00Z,4\n"),
+        ("hill/B.CSV", "2026-12-02T06:00Z,6\n2026-12-02T08:00Z,\n"),
+        ("hill/notes.txt", "not a station's file\n"),
+    ];
+    let output = run_on("clock", &files, "-480");
+    assert!(output.status.success());
+    assert_eq!(
+        String::from_utf8(output.stdout).unwrap(),
+        "\
+hill
+  2026-12-01   0.00  (1 h missing)
+  2026-12-02   0.00  (1 h missing)
+  filled 1 h from 2026-12-01 21:00, between 4.000 and 6.000 °C
+  refused 2 h from 2026-12-01 23:00
+"
+    );
+}
+
+#[test]
+fn a_failed_block_is_named_and_the_others_are_printed() {
+    let files = [
+        ("hill/a.csv", "2026-12-01 00:00,75\n"),
+        ("river/a.csv", "2026-12-01 00:00,4\n"),
+    ];
+    let output = run_on("failed", &files, "0");
+    assert_eq!(output.status.code(), Some(1));
+    assert_eq!(output.stdout, b"river\n  2026-12-01   0.00\n");
+    let errors = String::from_utf8(output.stderr).unwrap();
+    assert!(errors.starts_with("hill has no total: "), "{errors}");
+    assert!(errors.contains("a.csv:2: \"75\""), "{errors}");
 }

@@ -162,6 +162,19 @@ fn a_mistyped_year_is_one_long_gap() {
 }
 
 #[test]
+fn the_widest_record_reports_every_hour() {
+    let folder = Folder::new("widest");
+    let file = folder.write("a.csv", "0000-01-01 00:00,\n9999-12-31 23:00,\n");
+
+    let reports = block_on(accumulate(&[block("north", &file)], 0)).unwrap();
+    let chill = chill(&reports[0]);
+    assert_eq!(chill.days.len(), 3_652_425);
+    assert!(chill.days.iter().all(|day| day.missing_hours == 24));
+    assert_eq!(chill.refused.len(), 1);
+    assert_eq!(chill.refused[0].hours, 3_652_425 * 24);
+}
+
+#[test]
 fn a_file_that_cannot_be_read_fails_its_block() {
     let folder = Folder::new("unreadable");
     for file in [
