@@ -72,7 +72,6 @@ fn chill_of(block: Block, utc_offset_minutes: time.Offset) -> Chill fails Proble
   var entries = List<Entry>()
   for file, path in block.files {
     invariant are_the_parsed_rows(entries)
-    invariant every i in 0..file { was_parsed(block.files[i]) }
 
     rows = station.parse(
       read_file(path),

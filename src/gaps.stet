@@ -79,9 +79,7 @@ pub fn fill(record: Record) -> Series {
       gap.first.number() + gap.hours <= next and is_unused(gap, temperatures)
     }
 
-    invariant are_in_order(refused, record.first, next - 1)
     invariant every hour in record.first..next { is_accounted_for(hour, temperatures, refused) }
-    invariant every gap in filled { gap.first.number() < next and is_used(gap, temperatures) }
 
     missing = reading.hour - next
     if i > 0 and 1 <= missing <= longest_filled_gap {

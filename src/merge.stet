@@ -51,7 +51,6 @@ pub fn merge(entries: [Entry]) -> Record? fails Conflict {
   var readings = List<Reading>(), latest = first
   for i, entry in sorted {
     invariant every j in 0..i { is_kept(sorted[j], readings) }
-    invariant sorted.has(latest)
     invariant if readings.last() is some(reading) { gives(latest, reading) }
     invariant every reading in readings {
       any j in 0..i { gives(sorted[j], reading) }

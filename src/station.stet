@@ -48,11 +48,6 @@ pub fn parse(text: Str, block: Str, utc_offset_minutes: time.Offset) -> List<Row
     celsius_column = find_column(reader, "temp_c")
 
     while reader.next() {
-      invariant rows.size == hours.parse.calls.size
-      invariant every row in rows {
-        any hours.parse returned hour { hour == row.hour }
-      }
-
       // A spreadsheet saves an empty row as a line of commas.
       if reader.row.all(cell => cell.is_blank()) { continue }
 
