@@ -43,6 +43,10 @@ pub fn Listing.first_unknown(self) -> Problem? {
   none
 }
 
+// The name of the block that lists each file.
+type ByPath = Map<Text, Text>
+type ById = Map<FileId, Text>
+
 pub fn check_separate(listings: [Listing]) fails Mixup {
   // **Two blocks that have a name or a file in common are refused, and no others are.**
   claim succeeds == every i in 0..listings.size {
@@ -50,7 +54,7 @@ pub fn check_separate(listings: [Listing]) fails Mixup {
   }
 
   // Paths are compared too, since a logger may create or replace a file between two lookups.
-  var names = Set<Text>(), by_path = Map<Text, Text>(), by_id = Map<FileId, Text>()
+  var names = Set<Text>(), by_path: ByPath = Map(), by_id: ById = Map()
   for i, listing in listings {
     invariant every name: Text {
       names.has(name) == any j in 0..i { listings[j].name == name }
@@ -60,42 +64,15 @@ pub fn check_separate(listings: [Listing]) fails Mixup {
       every k in 0..j { are_separate(listings[k], listings[j]) }
     }
 
-    invariant every j in 0..i {
-      every file in listings[j].files { is_owned(file, listings[j].name, by_path, by_id) }
-    }
-
-    invariant every path, owner in by_path {
-      any j in 0..i {
-        listings[j].name == owner and any file in listings[j].files { file.path == path }
-      }
-    }
-
-    invariant every id, owner in by_id {
-      any j in 0..i {
-        listings[j].name == owner and any file in listings[j].files { file.lookup == :found(id) }
-      }
-    }
+    invariant are_all_owned(listings, i, by_path, by_id)
+    invariant are_owners_right(listings, i, by_path, by_id)
 
     if not names.add(listing.name) { fail Mixup.repeated_name(listing.name) }
 
     for n, file in listing.files {
-      invariant every j in 0..i {
-        every other in listings[j].files { is_owned(other, listings[j].name, by_path, by_id) }
-      }
-
+      invariant are_all_owned(listings, i, by_path, by_id)
       invariant every m in 0..n { is_owned(listing.files[m], listing.name, by_path, by_id) }
-      invariant every path, owner in by_path {
-        any j in 0..i + 1 {
-          listings[j].name == owner and any other in listings[j].files { other.path == path }
-        }
-      }
-
-      invariant every id, owner in by_id {
-        any j in 0..i + 1 {
-          listings[j].name == owner
-            and any other in listings[j].files { other.lookup == :found(id) }
-        }
-      }
+      invariant are_owners_right(listings, i + 1, by_path, by_id)
 
       path_owner = by_path.get_or_insert(file.path, listing.name)
       if path_owner != listing.name { fail Mixup.shared_file(file.path, path_owner, listing.name) }
@@ -129,11 +106,29 @@ spec fn is_same_file(a: File, b: File) -> Bool {
   a.path == b.path or (a.lookup is :found(_) and a.lookup == b.lookup)
 }
 
-spec fn is_owned(
-  file: File,
-  name: Str,
-  by_path: Map<Text, Text>,
-  by_id: Map<FileId, Text>,
-) -> Bool {
+spec fn is_owned(file: File, name: Str, by_path: ByPath, by_id: ById) -> Bool {
   by_path.get(file.path) == name and if file.lookup is :found(id) { by_id.get(id) == name }
+}
+
+// Each file of the first `count` blocks is recorded as that block's.
+spec fn are_all_owned(listings: [Listing], count: Int, by_path: ByPath, by_id: ById) -> Bool {
+  every i in 0..min(count, listings.size) {
+    every file in listings[i].files { is_owned(file, listings[i].name, by_path, by_id) }
+  }
+}
+
+// Each recorded owner is one of the first `count` blocks, and lists that file.
+spec fn are_owners_right(listings: [Listing], count: Int, by_path: ByPath, by_id: ById) -> Bool {
+  end = min(count, listings.size)
+  paths_are_right = every path, owner in by_path {
+    any i in 0..end {
+      listings[i].name == owner and any file in listings[i].files { file.path == path }
+    }
+  }
+
+  paths_are_right and every id, owner in by_id {
+    any i in 0..end {
+      listings[i].name == owner and any file in listings[i].files { file.lookup == :found(id) }
+    }
+  }
 }
