@@ -96,7 +96,7 @@ fn Block.place(self, entry: Entry) -> Place {
 }
 
 fn read_file(path: Str) -> Text fails Problem | NoAnswer {
-  claim before to_path(given) { given == path }
+  claim before io.read(opened, _) { last to_path(path) returned given and given == opened }
   claim if succeeds {
     last io.read returned contents and result == contents.utf8_lossy()
   }
@@ -118,7 +118,7 @@ pub data FileId { device: Int, inode: Int }
 pub type Lookup = found(FileId) | unknown(reason: Text)
 
 pub fn look_up(path: Str) -> Lookup fails NoAnswer {
-  claim before to_path(given) { given == path }
+  claim before io.stat(opened) { last to_path(path) returned given and given == opened }
   claim if succeeds and result is :found(id) {
     last io.stat returned some(stat) and stat.device == id.device and stat.inode == id.inode
   }
