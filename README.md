@@ -71,27 +71,48 @@ A block's files and rows may be in any order and may overlap, if they agree. A r
 hours with no reading is filled along a straight line. A longer one is refused, and adds no chill.
 
 ## What's proved, and what's tested
-Proved, for every input:
-- An interpolated temperature is in a gap of at most six hours, and lies between the readings on
-  either side of it.
-- Each gap between two readings is listed with its first hour and its length: as filled if it's six
-  hours or less, and otherwise as refused. No hour of a refused gap is given a temperature.
-- No hour has two temperatures, and the hours with one and the refused hours add up to all the hours
-  from a block's first row to its last. Merging a block's rows neither drops a reading nor makes one up.
+These are proved, for every input. They're about the blocks that get a total: that a block with good
+files does get one is only tested.
+
+**Gaps**
+- An interpolated temperature is in a gap of at most six hours. It lies between the readings on
+  either side, and within a thousandth of a degree of the straight line that joins them.
+- Each gap between two readings is listed once, with its first hour and its length: as filled if
+  it's six hours or less, and otherwise as refused. A filled gap shows the temperatures that were
+  used.
+- Each hour from a block's first row to its last has one temperature or is in one refused gap, and
+  never both. That includes blank rows at either end.
+
+**From the files to the days**
+- Every file of a block is read and parsed under that block's name, and every row that the parser
+  returns is merged. Merging neither drops a reading nor makes one up, and it fails just when two
+  rows give different temperatures for one hour.
+- Every time is read with the offset that the app passed, and goes to the nearest hour on that
+  clock. This starts from the date, time and offset that Stet's ISO 8601 parser finds in the cell.
+- Every day from the first row's to the last's is listed, with its date and its missing hours.
+- The model is run once for each temperature, in order of time.
 - No step of the model lowers the portions, and no day's total is below that of the day before. This
   relies on two checks at run time: that the first stage is finite, and that the share of it that's
   banked is from 0 to 1. A test tries them at every possible temperature.
-- A block's report comes from a function that's given that block alone, and reads only its files.
 
-The proofs about gaps assume that the merged readings are in order, which is checked on every call.
+**Keeping blocks apart**
+- A block's total comes from a function that's given that block alone, and reads only its paths.
+- A call gives no reports if two blocks have the same name or list the same path. Two blocks get
+  totals only if all their paths were looked up, and led to different files. That check refuses no
+  other list of blocks.
+- The proof stops at what the system says of each path, before any file is read. It doesn't cover a
+  file that's moved or a link that's changed during the call. A copy of another block's file isn't
+  noticed, unless it has a `block` column.
 
-Only tested:
-- Reading times and temperatures from the files, and passing them on to the steps above.
-- The values of the portions, and each day's date and missing hours. They're compared with a plain
-  version of the published equations, but not with another chill calculator.
-- That interpolation follows a straight line.
-- Refusing readings that disagree, a row that names another block, and a file that's listed for two
-  blocks. A copy of a file isn't noticed, unless it has a `block` column.
-- The Rust caller, awaiting and canceling, calls on several threads, and a failing disk.
+**Only tested**
+- Splitting a file into rows and cells, skipping empty rows, reading a temperature, pairing it with
+  its row's time, and refusing a row that names another block.
+- How a gap's date and hour of the day stand for its first hour, which the proofs take as given.
+- The values of the portions, starting the first stage again after a refused gap, and which hour's
+  total a day shows. Generated orchards are written to files, and their reports are compared with a
+  plain version of the published equations, but not with another chill calculator.
+- The wording of a failure, and the file and line that it names.
+- The Rust caller, real files and links, awaiting and canceling, calls on several threads, and
+  what's reported when the disk fails.
 
-A hundred blocks with 30 years of hours each (530 MB) took about 4 seconds.
+A hundred blocks with 30 years of hours each (530 MB) took 4 to 5 seconds.
