@@ -1,3 +1,4 @@
+import io
 import system { FakeDisk }
 import tasks
 import ./src/hours { Hour }
@@ -182,6 +183,21 @@ test "a file that can't be looked up fails its block, even if it can be read" {
   FileInfo.stat.answer_next(:failed(each(:other, :missing)))
   expect outcome_of(["a.csv"]) is :failed(:unreadable("a.csv", _))
   expect outcome_of(["a.csv"]) is :counted(_)
+}
+
+test "a file that's moved to another block during the call doesn't count for that block" {
+  write("n.csv", 0, 40, 6)
+  write("s.csv", 0, 40, 20)
+  orchard = [Block { name: "north", files: ["n.csv"] }, Block { name: "south", files: ["s.csv"] }]
+  (reports, _) = tasks.all(
+    () => accumulate(orchard, 0),
+    () => {
+      while FileInfo.stat.calls.size < 2 { _ = tasks.sleep(0s) }
+      io.rename("n.csv", "s.csv", durable: false)
+    },
+  )
+
+  expect reports[1].outcome is :failed(:unreadable("s.csv", _))
 }
 
 test "a path can't be listed for two blocks, even if there's no file there yet" {

@@ -3,6 +3,7 @@
 use std::fmt::Write;
 use std::future::Future;
 use std::path::{Path, PathBuf};
+use std::process::Command;
 use std::sync::Arc;
 use std::task::{Context, Wake, Waker};
 use std::{fs, thread};
@@ -224,4 +225,44 @@ fn a_hard_link_to_another_blocks_file_is_refused() {
         result,
         Err(Error::Failed(Mixup::SharedFile { .. }))
     ));
+}
+
+#[cfg(unix)]
+#[test]
+fn a_link_made_during_the_call_does_not_count_for_two_blocks() {
+    let folder = Folder::new("late-link");
+    let north = folder.write("north.csv", "2026-12-01 00:00,4\n");
+    let south = folder.write("south.csv", "2026-12-25 00:00,20\n");
+
+    // The first block's file is a pipe, which holds the call up once every path is looked up.
+    let slow = folder.path("slow.csv");
+    assert!(Command::new("mkfifo")
+        .arg(&slow)
+        .status()
+        .unwrap()
+        .success());
+    let orchard = [
+        block("slow", &slow),
+        block("north", &north),
+        block("south", &south),
+    ];
+    let meddler = thread::spawn(move || {
+        let mut pipe = fs::File::create(slow).unwrap();
+        fs::remove_file(&south).unwrap();
+        std::os::unix::fs::symlink(north, south).unwrap();
+        std::io::Write::write_all(&mut pipe, b"time,temp_c\n2026-12-01 00:00,4\n").unwrap();
+    });
+
+    let reports = block_on(accumulate(&orchard, 0)).unwrap();
+    assert_eq!(chill(&reports[0]).days.len(), 1);
+    assert_eq!(chill(&reports[1]).days.len(), 1);
+    assert!(
+        matches!(
+            reports[2].outcome,
+            Outcome::Failed(Problem::Unreadable { .. })
+        ),
+        "{:?}",
+        reports[2]
+    );
+    meddler.join().unwrap();
 }
