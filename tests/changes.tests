@@ -1,0 +1,91 @@
+// Changes an orchard's files while a call is under way, as a logger or a sync program might.
+
+import file_details
+import io
+import system { FakeDisk }
+import tasks
+import /chill { Report, accumulate }
+import /src/blocks { Block }
+import /src/hours { Hour }
+
+with Fs, Disk, FileInfo, FileControl = FakeDisk.new()
+
+// Files 0 and 1 are the first block's, 2 and 3 the second's, and 4 and 5 the third's.
+const file_count = 6
+
+type FileNumber = Int where 0 <= it < file_count
+
+fn path_of(file: FileNumber) -> Path { "data/{file}.csv" }
+
+// Each file has a day of its own, so a report shows which files it came from.
+fn contents_of(file: FileNumber) -> Text { "time,temp_c\n{Hour.from_number(file * 24)},6\n" }
+
+fn write_orchard() -> List<Block> {
+  for file in 0..file_count { Fs.write_file("{path_of(file)}", contents_of(file)) }
+  List.filled_by(3, i => Block {
+    name: "block {i}",
+    files: ["{path_of(2 * i)}", "{path_of(2 * i + 1)}"],
+  })
+}
+
+// A block keeps its total. If one of its own files was touched, it may be unreadable instead.
+fn expect_unharmed(reports: [Report], undisturbed: [Report], touched: [FileNumber]) {
+  for i, report in reports {
+    expect undisturbed[i].outcome is :counted(_)
+    expect report == undisturbed[i]
+      or (report.outcome is :failed(:unreadable(path, _))
+        and touched.any(file => file / 2 == i and "{path_of(file)}" == path))
+  }
+}
+
+type How = move | swap | symbolic_link | hard_link
+
+// After `delay` turns, the path `to` comes to lead to the file at `from`.
+data Redirect { delay: u8, how: How, from: FileNumber, to: FileNumber }
+
+type Redirects = List<Redirect> where it.size <= 4
+
+// Lets the call take some steps. It takes one for each lookup, but a read needs time to pass.
+fn wait_turns(turns: u8) {
+  for _ in 0..turns % 16 { _ = tasks.sleep(0s) }
+  if turns % 3 == 1 { _ = tasks.sleep(1ms) }
+}
+
+fn Redirect.carry_out(self) {
+  (from, to) = (path_of(@from), path_of(@to))
+  match @how {
+    :move => io.rename(from, to, durable: false)
+    :swap => _ = io.swap(from, to, durable: false)
+    :symbolic_link => {
+      file_details.make_symlink_below(io.Folder.open_to_edit("data"), "link", "{@from}.csv")
+      io.rename("data/link", to, durable: false)
+    }
+    :hard_link => {
+      file_details.make_hard_link(from, "data/link")
+      io.rename("data/link", to, durable: false)
+    }
+  }
+}
+
+// What's done before a path is first looked up can't be told from what was done before the call.
+test "however files are moved or linked, a block gets its own total or none" (
+  redirects: Redirects,
+) {
+  orchard = write_orchard()
+  undisturbed = accumulate(orchard, 0)
+  earlier_lookups = FileInfo.stat.calls.size
+  (reports, _) = tasks.all(
+    () => accumulate(orchard, 0),
+    () => {
+      while FileInfo.stat.calls.size < earlier_lookups + file_count { _ = tasks.sleep(0s) }
+      for redirect in redirects {
+        wait_turns(redirect.delay)
+
+        // An earlier step may have moved the file away, or left a link's name in use.
+        redirect.carry_out() catch io.Error { reason: :missing | :exists, .. } {}
+      }
+    },
+  )
+
+  expect_unharmed(reports, undisturbed, redirects.flat_map(step => [step.from, step.to]))
+}
