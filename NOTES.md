@@ -36,6 +36,8 @@
 - Two paths are the same file if they're spelled alike, or lead to one file by a symbolic or hard
   link. All paths are looked up before any file is read. One that can't be fails its block, even if
   the file could be read a moment later, since it might be another block's.
+- For the same reason, a block fails if one of its files is moved or replaced between being looked
+  up and being read. The message says to try again. Adding rows to a file doesn't replace it.
 - Headings may be in any case, and spaces around a heading or a cell are ignored. A block's name has
   to match exactly.
 - The model takes 0 °C as 273 K, as the published version does.

@@ -100,9 +100,10 @@ files does get one is only tested.
 - A call gives no reports if two blocks have the same name or list the same path. Two blocks get
   totals only if all their paths were looked up, and led to different files. That check refuses no
   other list of blocks.
-- The proof stops at what the system says of each path, before any file is read. It doesn't cover a
-  file that's moved or a link that's changed during the call. A copy of another block's file isn't
-  noticed, unless it has a `block` column.
+- A file is read only if, once it's open, it's still the one that was looked up. So a file that's
+  moved or linked during the call can't count for two blocks.
+- Files are told apart by their device and inode numbers, and not by what's in them. A copy of
+  another block's file isn't noticed, unless it has a `block` column.
 
 **Only tested**
 - Splitting a file into rows and cells, skipping empty rows, reading a temperature, pairing it with

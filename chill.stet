@@ -3,7 +3,7 @@
 import time
 import ./src/blocks { Block, Outcome }
 import ./src/hours
-import ./src/listings { File, Mixup, check_separate, lists, look_up_files, was_looked_up }
+import ./src/listings { Mixup, check_separate, lists, look_up_files }
 
 // The result for one block.
 pub data Report { block: Text, outcome: Outcome }
@@ -17,8 +17,7 @@ pub data Report { block: Text, outcome: Outcome }
 // A call that is canceled gives no reports.
 export fn accumulate(orchard: [Block], utc_offset_minutes: time.Offset) waits -> List<Report>
     fails Mixup | NoAnswer {
-  // **Only its own readings.** Each report is what `count` returned for that block alone, unless
-  // one of its files couldn't be looked up.
+  // **Only its own readings.** Each report is what `count` returned for that block alone.
   claim if succeeds { result.size == orchard.size }
   claim if succeeds {
     every i, report in result {
@@ -36,6 +35,11 @@ export fn accumulate(orchard: [Block], utc_offset_minutes: time.Offset) waits ->
           }
       }
     }
+  }
+
+  // **The files that are read are the ones that were found apart.**
+  claim before blocks.count(listing, _) {
+    last check_separate(checked) returned _ and checked.has(listing)
   }
 
   // **Every time is read on the orchard's clock.**
@@ -60,14 +64,7 @@ export fn accumulate(orchard: [Block], utc_offset_minutes: time.Offset) waits ->
       }
     }
 
-    // A file that wasn't identified could be another block's, even if it can be read now.
-    outcome = if found[i].first_unknown() is some(problem) {
-      Outcome.failed(problem)
-    } else {
-      blocks.count(block, utc_offset_minutes)
-    }
-
-    reports.push(Report { block: block.name, outcome })
+    reports.push(Report { block: block.name, outcome: blocks.count(found[i], utc_offset_minutes) })
   }
 
   reports
@@ -76,14 +73,9 @@ export fn accumulate(orchard: [Block], utc_offset_minutes: time.Offset) waits ->
 // The terms of the claims above.
 
 spec fn is_outcome_of(block: Block, outcome: Outcome) -> Bool {
-  was_counted = any blocks.count(given, _) returned counted {
-    given == block and identical(counted, outcome)
+  any blocks.count(given, _) returned counted {
+    lists(given, block) and identical(counted, outcome)
   }
-
-  was_counted
-    or (outcome is :failed(:unreadable(path, reason))
-      and block.files.has(path)
-      and was_looked_up(File { path, lookup: :unknown(reason) }))
 }
 
 spec fn are_listed_apart(a: Block, b: Block) -> Bool {

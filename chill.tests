@@ -200,6 +200,19 @@ test "a file that's moved to another block during the call doesn't count for tha
   expect reports[1].outcome is :failed(:unreadable("s.csv", _))
 }
 
+test "a file that a logger adds to during the call still counts" {
+  write("a.csv", 0, 24, 6)
+  (outcome, _) = tasks.all(
+    () => outcome_of(["a.csv"]),
+    () => {
+      while FileInfo.stat.calls.size < 1 { _ = tasks.sleep(0s) }
+      Fs.files["a.csv"].extend("1970-01-02 00:00,6\n")
+    },
+  )
+
+  expect chill(outcome).days.size == 2
+}
+
 test "a path can't be listed for two blocks, even if there's no file there yet" {
   orchard = [Block { name: "north", files: ["a.csv"] }, Block { name: "south", files: ["a.csv"] }]
   expect accumulate(orchard, 0) fails Mixup.shared_file("a.csv", "north", "south")
@@ -207,14 +220,19 @@ test "a path can't be listed for two blocks, even if there's no file there yet" 
 
 test "a call that's canceled during its last read gives no reports" {
   write("a.csv", 0, 40, 6)
-  Fs.read.answer_next(:canceled)
+  Disk.read_at_yielding.answer_next(:canceled)
   expect outcome_of(["a.csv"]) fails NoAnswer {}
 }
 
 test "a file that's found but can't be read fails its block" {
   write("a.csv", 0, 40, 6)
   write("b.csv", 40, 80, 6)
-  Fs.read.answer_next(each(:failed(:denied), :failed(:missing), :timed_out))
+  match each(0..3) {
+    0 => Disk.open.answer_next(:failed(each(:denied, :missing)))
+    1 => Disk.stat_file.answer_next(:failed(:other))
+    else => Disk.read_at_yielding.answer_next(each(:failed(:denied), :failed(:missing), :timed_out))
+  }
+
   expect outcome_of(["a.csv", "b.csv"]) is :failed(:unreadable("a.csv", _))
 }
 

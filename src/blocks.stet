@@ -12,6 +12,10 @@ import ./totals { Chill }
 // An orchard block, and the paths of its station's files, in any order.
 pub data Block { name: Text, files: List<Text> }
 
+// A block's name, and what was found at each of its paths.
+pub data Listing { name: Text, files: List<File> }
+pub data File { path: Text, lookup: Lookup }
+
 // A line of a file, counted from 1.
 pub data Place { path: Text, line: Size }
 
@@ -43,9 +47,13 @@ Problem is Shown {
 // A block gets a total only if all of its files could be used.
 pub type Outcome = counted(Chill) | failed(Problem)
 
-pub fn count(block: Block, utc_offset_minutes: time.Offset) -> Outcome fails NoAnswer {
+pub fn count(block: Listing, utc_offset_minutes: time.Offset) -> Outcome fails NoAnswer {
   // **Only its own readings.**
-  claim before read_file(path) { block.files.has(path) }
+  claim before read_file(file) { block.files.has(file) }
+  claim if succeeds and result is :counted(_) {
+    every file in block.files { file.lookup is :found(_) }
+  }
+
   claim never uses files except [read_file]
 
   // **A file is parsed as this block's,** so a row that names another is refused.
@@ -58,7 +66,7 @@ pub fn count(block: Block, utc_offset_minutes: time.Offset) -> Outcome fails NoA
     last merge.merge(entries) returned some(merged)
       and merged == record
       and are_the_parsed_rows(entries)
-      and every path in block.files { was_parsed(path) }
+      and every file in block.files { was_parsed(file) }
   }
 
   claim if succeeds and result is :counted(chill) {
@@ -68,20 +76,20 @@ pub fn count(block: Block, utc_offset_minutes: time.Offset) -> Outcome fails NoA
   :counted(chill_of(block, utc_offset_minutes) catch Problem(problem) { return :failed(problem) })
 }
 
-fn chill_of(block: Block, utc_offset_minutes: time.Offset) -> Chill fails Problem | NoAnswer {
+fn chill_of(block: Listing, utc_offset_minutes: time.Offset) -> Chill fails Problem | NoAnswer {
   var entries = List<Entry>()
-  for file, path in block.files {
+  for i, file in block.files {
     invariant are_the_parsed_rows(entries)
 
     rows = station.parse(
-      read_file(path),
+      read_file(file),
       block.name,
       utc_offset_minutes,
     ) catch station.BadLine(bad) {
-      fail Problem.bad_line(Place { path, line: bad.line }, bad.fault)
+      fail Problem.bad_line(Place { path: file.path, line: bad.line }, bad.fault)
     }
 
-    for row in rows { entries.push(Entry { file, row }) }
+    for row in rows { entries.push(Entry { file: i, row }) }
   }
 
   record = merge.merge(entries) catch Conflict { first, second } {
@@ -91,28 +99,53 @@ fn chill_of(block: Block, utc_offset_minutes: time.Offset) -> Chill fails Proble
   totals.accumulate(record else fail Problem.no_rows)
 }
 
-fn Block.place(self, entry: Entry) -> Place {
-  Place { path: @files[entry.file], line: entry.row.line }
+fn Listing.place(self, entry: Entry) -> Place {
+  Place { path: @files[entry.file].path, line: entry.row.line }
 }
 
-fn read_file(path: Str) -> Text fails Problem | NoAnswer {
-  claim before io.read(opened, _) { last to_path(path) returned given and given == opened }
+// Reads the file that was looked up, and no other. One that wasn't could be another block's.
+fn read_file(file: File) -> Text fails Problem | NoAnswer {
+  claim before io.open(path) { last to_path(file.path) returned given and given == path }
+  claim before io.File.read_all(opened, _) {
+    last io.File.stat(opened) returned stat
+      and file.lookup == :found(FileId { device: stat.device, inode: stat.inode })
+  }
+
   claim if succeeds {
-    last io.read returned contents and result == contents.utf8_lossy()
+    file.lookup is :found(_)
+      and last io.File.read_all returned contents
+      and result == contents.utf8_lossy()
+  }
+
+  claim never uses files except [io.open, io.File.stat, io.File.read_all]
+
+  id = match file.lookup {
+    :found(id) => id
+    :unknown(reason) => fail Problem.unreadable(file.path, reason)
   }
 
   give_way()
-  bytes = io.read(to_path(path)) catch e {
-    if e.reason is :canceled { fail NoAnswer {} }
-    fail Problem.unreadable(path, e.unquoted())
-  }
 
-  // Loggers often write a degree sign in Latin-1, in the heading of a column that isn't used.
-  bytes.utf8_lossy()
+  {
+    opened = io.open(to_path(file.path))
+    if id_of(opened.stat()) != id { fail Problem.unreadable(file.path, replaced(file.path)) }
+
+    // Loggers often write a degree sign in Latin-1, in the heading of a column that isn't used.
+    opened.read_all().utf8_lossy()
+  } catch io.Error(e) {
+    if e.reason is :canceled { fail NoAnswer {} }
+    fail Problem.unreadable(file.path, e.unquoted())
+  }
+}
+
+fn replaced(path: Str) -> Text {
+  "{path}: the file was replaced during the call, so try again"
 }
 
 // What identifies a file, whichever path or link leads to it.
 pub data FileId { device: Int, inode: Int }
+
+fn id_of(stat: io.Stat) -> FileId { FileId { device: stat.device, inode: stat.inode } }
 
 // What was found at one of a block's paths.
 pub type Lookup = found(FileId) | unknown(reason: Text)
@@ -126,7 +159,7 @@ pub fn look_up(path: Str) -> Lookup fails NoAnswer {
   give_way()
   found = io.stat(to_path(path)) catch e { return :unknown(e.unquoted()) }
   stat = found else return :unknown(io.Error { path, reason: :missing }.unquoted())
-  :found(FileId { device: stat.device, inode: stat.inode })
+  :found(id_of(stat))
 }
 
 // File operations block the caller's thread, so this hands it back between them, once the call has
@@ -140,9 +173,9 @@ fn to_path(path: Str) -> Path { system.any_path(path) }
 
 // The terms of the claims above.
 
-spec fn was_parsed(path: Str) -> Bool {
+spec fn was_parsed(file: File) -> Bool {
   any read_file(given) returned contents {
-    given == path and station.parse(text: contents) returned _
+    given == file and station.parse(text: contents) returned _
   }
 }
 

@@ -1,6 +1,6 @@
 // Checks that no two blocks have the same name, or list the same file.
 
-import ./blocks { Block, FileId, Lookup, Problem }
+import ./blocks { Block, File, FileId, Listing }
 
 // A mistake in the list of blocks, which could put one block's readings under another's name.
 pub type Mixup =
@@ -17,10 +17,6 @@ Mixup is Shown {
   }
 }
 
-// A block's name, and what was found at each of its paths.
-pub data Listing { name: Text, files: List<File> }
-pub data File { path: Text, lookup: Lookup }
-
 pub fn look_up_files(block: Block) -> Listing fails NoAnswer {
   claim if succeeds { lists(result, block) }
 
@@ -28,19 +24,6 @@ pub fn look_up_files(block: Block) -> Listing fails NoAnswer {
     name: block.name,
     files: block.files.map(path => File { path, lookup: blocks.look_up(path) }),
   }
-}
-
-pub fn Listing.first_unknown(self) -> Problem? {
-  claim (result is none) == @files.all(file => file.lookup is :found(_))
-  claim if result is some(problem) {
-    problem is :unreadable(path, reason) and @files.has(File { path, lookup: :unknown(reason) })
-  }
-
-  for file in @files {
-    if file.lookup is :unknown(reason) { return Problem.unreadable(file.path, reason) }
-  }
-
-  none
 }
 
 // The name of the block that lists each file.
@@ -86,7 +69,7 @@ pub fn check_separate(listings: [Listing]) fails Mixup {
 
 // The terms of the claims above.
 
-pub spec fn was_looked_up(file: File) -> Bool {
+spec fn was_looked_up(file: File) -> Bool {
   any blocks.look_up(path) returned lookup { path == file.path and lookup == file.lookup }
 }
 
