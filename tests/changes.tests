@@ -89,3 +89,30 @@ test "however files are moved or linked, a block gets its own total or none" (
 
   expect_unharmed(reports, undisturbed, redirects.flat_map(step => [step.from, step.to]))
 }
+
+// Puts a new version in the file's place, all in one turn. The next new file gets the old inode, as
+// on ext4. The fake disk only reuses that of a file that's removed.
+fn sync(file: FileNumber) {
+  Fs.write_file("data/new", contents_of(file))
+  _ = Fs.files.swap_remove("{path_of(file)}")
+  expect Fs.rename(:path("data/new"), :path(path_of(file))) is :done
+}
+
+test "a new file that gets another's old inode isn't taken for a shared file" {
+  orchard = write_orchard()
+  undisturbed = accumulate(orchard, 0)
+  old_inode = io.stat(path_of(0))?.inode
+  earlier_lookups = FileInfo.stat.calls.size
+  (reports, _) = tasks.all(
+    () => accumulate(orchard, 0),
+    () => {
+      while FileInfo.stat.calls.size == earlier_lookups { _ = tasks.sleep(0s) }
+      sync(0)
+      sync(5)
+    },
+  )
+
+  expect io.stat(path_of(5))?.inode == old_inode
+  expect reports[0].outcome is :failed(:unreadable("data/0.csv", _))
+  expect reports[1..] == undisturbed[1..]
+}
