@@ -2,6 +2,7 @@
 
 import file_details
 import io
+import sim
 import system { FakeDisk }
 import tasks
 import /chill { Report, accumulate }
@@ -21,6 +22,7 @@ fn path_of(file: FileNumber) -> Path { "data/{file}.csv" }
 fn contents_of(file: FileNumber) -> Text { "time,temp_c\n{Hour.from_number(file * 24)},6\n" }
 
 fn write_orchard() -> List<Block> {
+  sim.set_max_delay(0ms)  // The disk takes no time, so a change can fall between any two steps.
   for file in 0..file_count { Fs.write_file("{path_of(file)}", contents_of(file)) }
   List.filled_by(3, i => Block {
     name: "block {i}",
@@ -45,10 +47,9 @@ data Redirect { delay: u8, how: How, from: FileNumber, to: FileNumber }
 
 type Redirects = List<Redirect> where it.size <= 4
 
-// Lets the call take some steps. It takes one for each lookup, but a read needs time to pass.
+// Lets the call take some steps. It takes one for each lookup, and a few for each read.
 fn wait_turns(turns: u8) {
-  for _ in 0..turns % 16 { _ = tasks.sleep(0s) }
-  if turns % 3 == 1 { _ = tasks.sleep(1ms) }
+  for _ in 0..turns % 32 { _ = tasks.sleep(0s) }
 }
 
 fn Redirect.carry_out(self) {
@@ -90,12 +91,12 @@ test "however files are moved or linked, a block gets its own total or none" (
   expect_unharmed(reports, undisturbed, redirects.flat_map(step => [step.from, step.to]))
 }
 
-// Puts a new version in the file's place, all in one turn. The next new file gets the old inode, as
-// on ext4. The fake disk only reuses that of a file that's removed.
+// Puts a new version in the file's place. The next new file gets the old inode, as on ext4. The
+// fake disk only reuses that of a file that's removed.
 fn sync(file: FileNumber) {
   Fs.write_file("data/new", contents_of(file))
-  _ = Fs.files.swap_remove("{path_of(file)}")
-  expect Fs.rename(:path("data/new"), :path(path_of(file))) is :done
+  io.remove(path_of(file), durable: false)
+  io.rename("data/new", path_of(file), durable: false)
 }
 
 test "a new file that gets another's old inode isn't taken for a shared file" {
@@ -115,4 +116,24 @@ test "a new file that gets another's old inode isn't taken for a shared file" {
   expect io.stat(path_of(5))?.inode == old_inode
   expect reports[0].outcome is :failed(:unreadable("data/0.csv", _))
   expect reports[1..] == undisturbed[1..]
+}
+
+test "a sync never fails the call, or a block whose files it left alone" (
+  steps: List<(u8, FileNumber)>,
+) {
+  orchard = write_orchard()
+  undisturbed = accumulate(orchard, 0)
+  (reports, _) = tasks.all(
+    () => accumulate(orchard, 0),
+    () => {
+      // One run of a sync program replaces each file once at most.
+      var synced = Set<FileNumber>()
+      for (delay, file) in steps {
+        wait_turns(delay)
+        if synced.add(file) { sync(file) }
+      }
+    },
+  )
+
+  expect_unharmed(reports, undisturbed, steps.map(((_, file)) => file))
 }
