@@ -38,6 +38,7 @@
   the file could be read a moment later, since it might be another block's.
 - For the same reason, a block fails if one of its files is moved or replaced between being looked
   up and being read. The message says to try again. Adding rows to a file doesn't replace it.
+  Replacing one block's files doesn't affect the other blocks.
 - Headings may be in any case, and spaces around a heading or a cell are ignored. A block's name has
   to match exactly.
 - The model takes 0 °C as 273 K, as the published version does.

@@ -3,7 +3,7 @@
 import time
 import ./src/blocks { Block, Outcome }
 import ./src/hours
-import ./src/listings { Mixup, check_separate, lists, look_up_files }
+import ./src/listings { Mixup, check_separate, lists, look_up_orchard }
 
 // The result for one block.
 pub data Report { block: Text, outcome: Outcome }
@@ -47,8 +47,7 @@ export fn accumulate(orchard: [Block], utc_offset_minutes: time.Offset) waits ->
 
   claim never uses files except [blocks.look_up, blocks.count]
 
-  found = orchard.map(block => look_up_files(block))
-  prove every i, listing in found { lists(listing, orchard[i]) }
+  found = look_up_orchard(orchard)
   check_separate(found)
 
   var reports = List<Report>()

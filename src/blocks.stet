@@ -138,7 +138,7 @@ fn read_file(file: File) -> Text fails Problem | NoAnswer {
   }
 }
 
-fn replaced(path: Str) -> Text {
+pub fn replaced(path: Str) -> Text {
   "{path}: the file was replaced during the call, so try again"
 }
 

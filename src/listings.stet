@@ -17,13 +17,50 @@ Mixup is Shown {
   }
 }
 
-pub fn look_up_files(block: Block) -> Listing fails NoAnswer {
+// Looks up every path, and then every path again. A removed file's inode is soon given to a new
+// one, so two paths only share a file if both kept that identity over the same stretch of time.
+pub fn look_up_orchard(orchard: [Block]) -> List<Listing> fails NoAnswer {
+  claim if succeeds { result.size == orchard.size }
+  claim if succeeds {
+    every i, listing in result { lists(listing, orchard[i]) }
+  }
+
+  found = orchard.map(block => look_up_files(block))
+  prove every i, listing in found { lists(listing, orchard[i]) }
+  found.map(listing => confirm_files(listing))
+}
+
+fn look_up_files(block: Block) -> Listing fails NoAnswer {
   claim if succeeds { lists(result, block) }
 
   Listing {
     name: block.name,
     files: block.files.map(path => File { path, lookup: blocks.look_up(path) }),
   }
+}
+
+fn confirm_files(listing: Listing) -> Listing fails NoAnswer {
+  claim if succeeds {
+    result.name == listing.name and result.files.size == listing.files.size
+  }
+
+  claim if succeeds {
+    every i, file in result.files { file.path == listing.files[i].path and was_looked_up(file) }
+  }
+
+  Listing { ..listing, files: listing.files.map(file => confirm(file)) }
+}
+
+// Looks the path up again, and keeps the file's identity only if it's still the same.
+fn confirm(file: File) -> File fails NoAnswer {
+  if file.lookup is :unknown(_) { return file }
+
+  lookup = blocks.look_up(file.path)
+  if lookup is :found(_) and lookup != file.lookup {
+    return File { ..file, lookup: :unknown(blocks.replaced(file.path)) }
+  }
+
+  File { ..file, lookup }
 }
 
 // The name of the block that lists each file.
@@ -69,8 +106,10 @@ pub fn check_separate(listings: [Listing]) fails Mixup {
 
 // The terms of the claims above.
 
+// A file has no identity but one that the system gave for its path.
 spec fn was_looked_up(file: File) -> Bool {
-  any blocks.look_up(path) returned lookup { path == file.path and lookup == file.lookup }
+  file.lookup is :unknown(_)
+    or any blocks.look_up(path) returned lookup { path == file.path and lookup == file.lookup }
 }
 
 pub spec fn lists(listing: Listing, block: Block) -> Bool {
