@@ -76,3 +76,9 @@ test "a number that's close to a mark for no reading is refused" {
   cell = each("-99.9", "-998", "-999.5", "999", "9999", "-99999")
   expect read_cell(cell) fails BadLine { line: 2, fault: :bad_temperature(_) }
 }
+
+test "columns that aren't used may have the same heading" {
+  others = each("flag,flag", "T,t", " , ")
+  expect read("time,temp_c,{others}\n1970-01-01 02:00,4,a,b\n")
+    == [Row { line: 2, hour: 2, celsius: 4 }]
+}
