@@ -1,3 +1,4 @@
+import csv
 import ./hours { Hour }
 
 fn read(text: Str) -> List<Row> { parse(text, "north", 0) }
@@ -81,4 +82,41 @@ test "columns that aren't used may have the same heading" {
   others = each("flag,flag", "T,t", " , ")
   expect read("time,temp_c,{others}\n1970-01-01 02:00,4,a,b\n")
     == [Row { line: 2, hour: 2, celsius: 4 }]
+}
+
+// With few headings to choose from, two columns often have the same one.
+const other_headings: List<Text> = [
+  "flag",
+  "FLAG",
+  "",
+  " ",
+  "time 2",
+  "temp_f",
+  "\u{fffd}",
+  "a,\"b",
+]
+
+data OtherColumn { at: u8, heading: u8, cell: Text }
+
+test "other columns make no difference, whatever they hold" (
+  others: List<OtherColumn>,
+  celsius: Celsius,
+) {
+  var headings: List<Text> = ["block", "time", "temp_c"]
+  var cells: List<Text> = ["north", "1970-01-01 02:00", "{celsius}"]
+  for other in others {
+    at = Int(other.at) % (headings.size + 1)
+    headings.insert(at, other_headings[Int(other.heading) % other_headings.size])
+    cells.insert(at, other.cell)
+  }
+
+  var writer = csv.Writer.for_programs(',')
+  writer.write_row(headings)
+  writer.write_row(cells)
+  expect read(writer.take_text()) == [Row { line: 2, hour: 2, celsius }]
+}
+
+test "a column that's used can't be repeated, since the two might disagree" {
+  heading = each("time", " Temp_C", "block")
+  expect read("block,time,temp_c,{heading}\n") fails BadLine { line: 1, fault: :bad_csv(_) }
 }
