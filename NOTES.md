@@ -41,4 +41,6 @@
   Replacing one block's files doesn't affect the other blocks.
 - Headings may be in any case, and spaces around a heading or a cell are ignored. A block's name has
   to match exactly.
+- A file is refused if it has two `time`, `temp_c` or `block` columns. Other headings may repeat.
+- A row of only commas and spaces is skipped. Any other needs a cell for each heading.
 - The model takes 0 °C as 273 K, as the published version does.

@@ -42,36 +42,56 @@ pub fn parse(text: Str, block: Str, utc_offset_minutes: time.Offset) -> List<Row
   }
 
   {
-    var reader = csv.named_reader(text, ','), rows = List<Row>()
-    reader.rename_columns(name => name.trim().lower_ascii())
-    time_column = find_column(reader, "time")
-    celsius_column = find_column(reader, "temp_c")
+    // A named reader would refuse any repeated heading, even that of a column which isn't used.
+    var reader = csv.reader(text, ','), rows = List<Row>()
+    headings = if reader.next() { reader.row.map(cell => cell.trim().lower_ascii()) } else { [] }
+    columns = find_columns(headings, reader.line)
 
     while reader.next() {
       // A spreadsheet saves an empty row as a line of commas.
       if reader.row.all(cell => cell.is_blank()) { continue }
 
       line = reader.line
-      if reader.get("block") is some(name) and name.trim() != block {
-        fail BadLine { line, fault: :other_block(name.trim()) }
+      if reader.row.size != headings.size { fail bad_csv(line, :wrong_cell_count) }
+      if columns.block is some(column) {
+        name = reader.row[column].trim()
+        if name != block { fail BadLine { line, fault: :other_block(name) } }
       }
 
-      written = reader.row[time_column].trim()
+      written = reader.row[columns.time].trim()
       hour = hours.parse(written, utc_offset_minutes)
         else fail BadLine { line, fault: :bad_time(written) }
-      celsius = parse_celsius(reader.row[celsius_column].trim(), line)
+      celsius = parse_celsius(reader.row[columns.celsius].trim(), line)
       rows.push(Row { line, hour, celsius })
     }
 
     rows
   } catch csv.ParseError(e) {
-    fail BadLine { line: e.line, fault: :bad_csv("{e.kind.message()}") }
+    fail bad_csv(e.line, e.kind)
   }
 }
 
-fn find_column(reader: csv.Reader, name: Str) -> Size fails BadLine {
-  reader.names.find_where(heading => heading == name)
-    else fail BadLine { line: reader.line, fault: :missing_column(name) }
+fn bad_csv(line: Size, kind: csv.ErrorKind) -> BadLine {
+  BadLine { line, fault: :bad_csv("{kind.message()}") }
+}
+
+// Where each column that's used is in a row.
+data Columns { time: Size, celsius: Size, block: Size? }
+
+fn find_columns(headings: [Text], line: Size) -> Columns fails BadLine {
+  Columns {
+    time: find_column(headings, "time", line)
+      else fail BadLine { line, fault: :missing_column("time") },
+    celsius: find_column(headings, "temp_c", line)
+      else fail BadLine { line, fault: :missing_column("temp_c") },
+    block: find_column(headings, "block", line),
+  }
+}
+
+// Two columns of this name are refused, since they might disagree.
+fn find_column(headings: [Text], name: Str, line: Size) -> Size? fails BadLine {
+  if headings.count(heading => heading == name) > 1 { fail bad_csv(line, :duplicate_column) }
+  headings.find_where(heading => heading == name)
 }
 
 // Returns none for the usual ways that loggers write "no reading". Any other number that's out of

@@ -1,4 +1,3 @@
-import csv
 import ./hours { Hour }
 
 fn read(text: Str) -> List<Row> { parse(text, "north", 0) }
@@ -119,4 +118,10 @@ test "other columns make no difference, whatever they hold" (
 test "a column that's used can't be repeated, since the two might disagree" {
   heading = each("time", " Temp_C", "block")
   expect read("block,time,temp_c,{heading}\n") fails BadLine { line: 1, fault: :bad_csv(_) }
+}
+
+test "an empty row is skipped, however many cells it has" {
+  empty = each("  ", ",", " ,,, ")
+  expect read("time,temp_c\n{empty}\n1970-01-01 02:00,4\n")
+    == [Row { line: 3, hour: 2, celsius: 4 }]
 }
