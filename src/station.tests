@@ -125,3 +125,17 @@ test "an empty row is skipped, however many cells it has" {
   expect read("time,temp_c\n{empty}\n1970-01-01 02:00,4\n")
     == [Row { line: 3, hour: 2, celsius: 4 }]
 }
+
+test "a no-break space beside the block heading doesn't let another block's rows in" {
+  expect read("block\u{a0},time,temp_c\nsouth,1970-01-01 02:00,4\n") fails BadLine {
+    line: 2,
+    fault: :other_block("south"),
+  }
+}
+
+test "any kind of space around a heading or a cell is ignored" {
+  space = each(" ", "\t", "\u{a0}", "\u{202f}", "\u{3000}")
+  rows = [["block", "time", "temp_c"], ["", "", ""], ["north", "1970-01-01 02:00", "4"]]
+  lines = rows.map(row => row.map(cell => "{space}{cell}{space}").join(","))
+  expect read(lines.join("\n")) == [Row { line: 3, hour: 2, celsius: 4 }]
+}
