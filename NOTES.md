@@ -39,8 +39,12 @@
 - For the same reason, a block fails if one of its files is moved or replaced between being looked
   up and being read. The message says to try again. Adding rows to a file doesn't replace it.
   Replacing one block's files doesn't affect the other blocks.
-- Headings may be in any case, and spaces around a heading or a cell are ignored. A block's name has
-  to match exactly.
+- Headings may be in any case, and any kind of space around a heading or a cell is ignored. A
+  block's name has to match exactly.
+- Files are read as UTF-8. In another encoding, a block's name with an accent doesn't match, and a
+  heading with a no-break space isn't recognized.
+- Quotes have to be as standard CSV has them, even in a column that isn't used. So `6" snow`, or a
+  space outside a quoted cell, fails the block.
 - A file is refused if it has two `time`, `temp_c` or `block` columns. Other headings may repeat.
 - A row of only commas and spaces is skipped. Any other needs a cell for each heading.
 - The model takes 0 °C as 273 K, as the published version does.

@@ -2,6 +2,7 @@
 
 import csv
 import time
+import unicode
 import ./hours { HourNumber }
 import ./units { Celsius, Degrees }
 
@@ -44,24 +45,29 @@ pub fn parse(text: Str, block: Str, utc_offset_minutes: time.Offset) -> List<Row
   {
     // A named reader would refuse any repeated heading, even that of a column which isn't used.
     var reader = csv.reader(text, ','), rows = List<Row>()
-    headings = if reader.next() { reader.row.map(cell => cell.trim().lower_ascii()) } else { [] }
+    headings = if reader.next() {
+      reader.row.map(cell => unicode.trim(cell).lower_ascii())
+    } else {
+      []
+    }
+
     columns = find_columns(headings, reader.line)
 
     while reader.next() {
       // A spreadsheet saves an empty row as a line of commas.
-      if reader.row.all(cell => cell.is_blank()) { continue }
+      if reader.row.all(cell => unicode.trim(cell).is_empty()) { continue }
 
       line = reader.line
       if reader.row.size != headings.size { fail bad_csv(line, :wrong_cell_count) }
       if columns.block is some(column) {
-        name = reader.row[column].trim()
+        name = unicode.trim(reader.row[column])
         if name != block { fail BadLine { line, fault: :other_block(name) } }
       }
 
-      written = reader.row[columns.time].trim()
+      written = unicode.trim(reader.row[columns.time])
       hour = hours.parse(written, utc_offset_minutes)
         else fail BadLine { line, fault: :bad_time(written) }
-      celsius = parse_celsius(reader.row[columns.celsius].trim(), line)
+      celsius = parse_celsius(unicode.trim(reader.row[columns.celsius]), line)
       rows.push(Row { line, hour, celsius })
     }
 
