@@ -1,7 +1,7 @@
 //! Runs the built caller.
 
 use std::fs;
-use std::path::Path;
+use std::path::{Path, PathBuf};
 use std::process::{Command, Output};
 
 const SAMPLE: &str = concat!(env!("CARGO_MANIFEST_DIR"), "/../../sample");
@@ -57,8 +57,8 @@ fn bad_arguments_print_no_totals() {
     }
 }
 
-/// Runs the caller on an orchard of these files, each given as its path and its rows.
-fn run_on(test: &str, files: &[(&str, &str)], offset: &str) -> Output {
+/// Writes an orchard of these files, each given as its path and its rows.
+fn write_orchard(test: &str, files: &[(&str, &str)]) -> PathBuf {
     let name = format!("{test}-{}", std::process::id());
     let folder = Path::new(env!("CARGO_TARGET_TMPDIR")).join(name);
     for (path, rows) in files {
@@ -66,6 +66,11 @@ fn run_on(test: &str, files: &[(&str, &str)], offset: &str) -> Output {
         fs::create_dir_all(path.parent().unwrap()).unwrap();
         fs::write(path, format!("time,temp_c\n{rows}")).unwrap();
     }
+    folder
+}
+
+fn run_on(test: &str, files: &[(&str, &str)], offset: &str) -> Output {
+    let folder = write_orchard(test, files);
     let output = run(&[folder.to_str().unwrap(), offset]);
     fs::remove_dir_all(folder).unwrap();
     output
@@ -104,4 +109,23 @@ fn a_failed_block_is_named_and_the_others_are_printed() {
     let errors = String::from_utf8(output.stderr).unwrap();
     assert!(errors.starts_with("hill has no total: "), "{errors}");
     assert!(errors.contains("a.csv:2: \"75\""), "{errors}");
+}
+
+#[cfg(unix)]
+#[test]
+fn a_block_whose_folder_cannot_be_reached_is_named() {
+    // The link leads to a disk that isn't mounted, to itself, or through a file.
+    for target in ["unmounted/hill", "hill", "notes.txt/hill"] {
+        let files = [("river/a.csv", "2026-12-01 00:00,4\n"), ("notes.txt", "")];
+        let folder = write_orchard("unreachable", &files);
+        std::os::unix::fs::symlink(target, folder.join("hill")).unwrap();
+        let output = run(&[folder.to_str().unwrap(), "0"]);
+        fs::remove_dir_all(folder).unwrap();
+
+        assert_eq!(output.status.code(), Some(1), "{target}");
+        assert_eq!(output.stdout, b"river\n  2026-12-01   0.00\n");
+        let errors = String::from_utf8(output.stderr).unwrap();
+        assert!(errors.starts_with("hill has no total: "), "{errors}");
+        assert_eq!(errors.lines().count(), 1, "{errors}");
+    }
 }
