@@ -25,7 +25,18 @@ async fn report(folder: &Path, offset: &str) -> Result<ExitCode, Box<dyn Error>>
         .parse()
         .map_err(|_| "the offset isn't a whole number of minutes")?;
     let mut code = ExitCode::SUCCESS;
-    for report in accumulate(&find_blocks(folder)?, offset).await? {
+    let mut orchard = Vec::new();
+    for path in find_block_folders(folder)? {
+        let name = to_text(path.strip_prefix(folder)?)?;
+        match find_station_files(&path) {
+            Ok(files) => orchard.push(Block { name, files }),
+            Err(problem) => {
+                eprintln!("{name} has no total: {problem}");
+                code = ExitCode::FAILURE;
+            }
+        }
+    }
+    for report in accumulate(&orchard, offset).await? {
         match report.outcome {
             Outcome::Counted(chill) => print_chill(&report.block, &chill),
             Outcome::Failed(problem) => {
@@ -37,26 +48,28 @@ async fn report(folder: &Path, offset: &str) -> Result<ExitCode, Box<dyn Error>>
     Ok(code)
 }
 
-fn find_blocks(folder: &Path) -> Result<Vec<Block>, Box<dyn Error>> {
-    let mut blocks = Vec::new();
-    for block in list(folder)?.iter().filter(|path| path.is_dir()) {
-        let files = list(block)?
-            .iter()
-            .filter(|path| {
-                path.extension()
-                    .is_some_and(|end| end.eq_ignore_ascii_case("csv"))
-            })
-            .map(|path| to_text(path))
-            .collect::<Result<_, _>>()?;
-        blocks.push(Block {
-            name: to_text(block.strip_prefix(folder)?)?,
-            files,
-        });
+/// Includes anything that can't be looked up, since it may be a block on a disk that's missing.
+fn find_block_folders(folder: &Path) -> Result<Vec<PathBuf>, String> {
+    let mut paths = list(folder)?;
+    paths.retain(|path| fs::metadata(path).map_or(true, |found| found.is_dir()));
+    if paths.is_empty() {
+        return Err(format!(
+            "{} has no folders of station files",
+            folder.display()
+        ));
     }
-    if blocks.is_empty() {
-        return Err(format!("{} has no folders of station files", folder.display()).into());
-    }
-    Ok(blocks)
+    Ok(paths)
+}
+
+fn find_station_files(block: &Path) -> Result<Vec<String>, String> {
+    list(block)?
+        .iter()
+        .filter(|path| {
+            path.extension()
+                .is_some_and(|end| end.eq_ignore_ascii_case("csv"))
+        })
+        .map(|path| to_text(path))
+        .collect()
 }
 
 fn list(folder: &Path) -> Result<Vec<PathBuf>, String> {
