@@ -3,14 +3,29 @@
 ## Open questions for the owner
 1. **How is a gap measured?** Here it's the number of hours that have no reading. Readings at 01:00
    and 08:00 leave a gap of six hours, which is filled. If the six hours are meant to run from one
-   reading to the next, that gap should be refused.
+   reading to the next, that gap should be refused. Times go to the nearest hour first, so even
+   readings at 00:30 and 08:29, almost eight hours apart, are bridged as a gap of six.
 2. **What does the model do at a refused gap?** Here banked portions stay, and the first stage
    starts again from nothing, since a warm spell in the gap could have destroyed it. Carrying it
-   over would give up to about one portion more for each such gap.
+   over would give about one portion more for such a gap in mild weather. Frost stores up more: a
+   gap of seven hours costs 3 portions after a week at -2 °C, and 8 after a month at -10 °C.
 3. **Can a block have two stations?** Here a block has one temperature for each hour. Two different
    ones fail the block, and aren't averaged. To compare stations, give each a block of its own.
 4. **When does the season begin?** Here the count runs from a block's first row to its last, so the
    app has to pass just that season's files.
+5. **Should a copy of another block's file be refused?** Here it counts for both blocks, unless it
+   has a `block` column. Requiring that column would stop it, but would refuse most loggers' files.
+   Comparing contents would only catch a copy that's exact.
+6. **Should a last line with no line break count?** Here it does, since many programs save files
+   that way. So if a file is cut short in its last temperature, 12.5 can be read as 1, or -9999 as
+   -9, with no warning. The alternative is to report that hour as missing.
+7. **Should a file that's replaced during a call fail its block?** Here it does, since it can't be
+   told from another block's file that was moved there. So an app that calls while a sync program is
+   running has to call again. The library could retry instead, and take longer.
+8. **May a cell hold a line break?** Here a quoted one may, as in any CSV. So two notes that are
+   each just a ditto mark (") make one cell, which hides the rows after the first, up to the second.
+   Those hours are listed as a gap, or not at all if they end the record. Refusing line breaks would
+   stop that, but would also refuse real notes of several lines.
 
 ## Rules that must always hold
 1. A gap longer than six hours is never interpolated, and its hours are reported as missing.
@@ -23,7 +38,8 @@
 
 ## Other rules that a user would notice
 - A reading counts for the nearest hour, and half past goes to the later one. So a file with several
-  readings an hour fails as soon as two of them differ.
+  readings an hour fails as soon as two of them differ. So can an hourly one whose times wander
+  either side of half past.
 - A time that's only a date means midnight.
 - A temperature is rounded to a thousandth of a degree, and an interpolated one toward the earlier
   reading.

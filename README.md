@@ -55,8 +55,10 @@ fn main() -> Result<(), Box<dyn std::error::Error>> {
 ```
 
 A file that can't be used fails its own block, with the path and line, and the other blocks still
-get totals. The whole call fails if two blocks have the same name or list the same file. The call
-works on your thread, and hands it back between files. Dropping the future cancels it.
+get totals. A block also fails if a file is moved or replaced while the call waits to read it, so
+call again after a sync. The whole call fails if two blocks have the same name or list the same
+file. The call works on your thread, and hands it back between files. Dropping the future cancels
+it.
 
 ## Station files
 A file is CSV with a row of headings. Other columns than these are ignored.
@@ -77,6 +79,8 @@ files does get one is only tested.
 **Gaps**
 - An interpolated temperature is in a gap of at most six hours. It lies between the readings on
   either side, and within a thousandth of a degree of the straight line that joins them.
+- A gap is counted in whole hours, after each time has gone to the nearest hour. So the readings
+  around a filled gap can be almost eight hours apart.
 - Each gap between two readings is listed once, with its first hour and its length: as filled if
   it's six hours or less, and otherwise as refused. A filled gap shows the temperatures that were
   used.
@@ -103,7 +107,8 @@ files does get one is only tested.
 - A file is read only if, once it's open, it's still the one that was looked up. So a file that's
   moved or linked during the call can't count for two blocks.
 - Files are told apart by their device and inode numbers, and not by what's in them. A copy of
-  another block's file isn't noticed, unless it has a `block` column.
+  another block's file isn't noticed, unless it has a `block` column. Nor is a new file that takes
+  over both the path and the inode of one that's removed during the call.
 
 **Only tested**
 - Splitting a file into rows and cells, skipping empty rows, reading a temperature, pairing it with
@@ -112,8 +117,9 @@ files does get one is only tested.
 - The values of the portions, starting the first stage again after a refused gap, and which hour's
   total a day shows. Generated orchards are written to files, and their reports are compared with a
   plain version of the published equations, but not with another chill calculator.
+- That files which are replaced during a call fail no block but their own.
 - The wording of a failure, and the file and line that it names.
 - The Rust caller, real files and links, awaiting and canceling, calls on several threads, and
   what's reported when the disk fails.
 
-A hundred blocks with 30 years of hours each (530 MB) took 4 to 5 seconds.
+A hundred blocks with 30 years of hours each (530 MB) took 4 to 7 seconds.
