@@ -256,3 +256,70 @@ expect "{Mixup.repeated_name("north")}" == "two blocks are named north"
 
 expect "{Mixup.shared_file("a.csv", "north", "south")}"
   == "a.csv is listed for both north and south"
+
+// Writes a row at 6 °C for each of the 72 hours from 2026-12-01 00:00, on lines 2 to 73. Each note
+// comes with the number of its line.
+fn three_days(notes: [(Int, Text)], ending: Str = "\n") -> Text {
+  var text = "time,temp_c,notes{ending}"
+  for hour in 0..72 {
+    note = notes.first_where(((line, _)) => line == hour + 2)?.1 else ""
+    text.add("2026-12-0{hour / 24 + 1} {(hour % 24).zero_pad(2)}:00,6.0,{note}{ending}")
+  }
+
+  text
+}
+
+fn expect_three_days(outcome: Outcome) {
+  counted = chill(outcome)
+  expect counted.days.map(day => "{day.portions.to_fixed(2)} {day.missing_hours}")
+    == ["0.00 0", "0.98 0", "1.96 0"]
+  expect counted.filled == [] and counted.refused == []
+}
+
+fn hill_and_river() -> List<Block> {
+  [Block { name: "hill", files: ["hill.csv"] }, Block { name: "river", files: ["river.csv"] }]
+}
+
+const ditto = "\""
+
+test "two ditto marks fail their block, and don't hide the rows between them" {
+  Fs.write_file("hill.csv", three_days([(25, ditto), (73, ditto)]))
+  Fs.write_file("river.csv", three_days([]))
+  reports = accumulate(hill_and_river(), 0)
+  expect message(reports[0].outcome) == "hill.csv:25: a quote isn't closed"
+  expect_three_days(reports[1].outcome)
+}
+
+test "a ditto mark fails at its own line, whatever quotes come after it" {
+  Fs.write_file(
+    "a.csv",
+    each(
+      three_days([(25, ditto), (26, ditto), (27, ditto), (28, ditto)]),
+      three_days([(25, ditto), (30, "\"fans on\"")]),
+    ),
+  )
+  expect message(outcome_of(["a.csv"])) == "a.csv:25: a quote isn't closed"
+}
+
+test "a note of two lines fails at the first" {
+  ending = each("\n", "\r\n")
+  Fs.write_file(
+    "a.csv",
+    each(
+      three_days([(24, "\"fans on{ending}battery changed\"")], ending),
+      three_days([(24, "\"fans on"), (25, "battery changed\"")], ending),
+    ),
+  )
+  expect message(outcome_of(["a.csv"])) == "a.csv:24: a quote isn't closed"
+}
+
+test "a heading of two lines fails at the first" {
+  Fs.write_file("a.csv", "time,temp_c,\"rh\n%\"\n2026-12-01 00:00,5,88\n")
+  expect message(outcome_of(["a.csv"])) == "a.csv:1: a quote isn't closed"
+}
+
+test "quotes that close on their own line are read, even on a last line with no line break" {
+  text = three_days([(24, `"fans on, 6"" snow"`), (25, `""""`), (73, `""""`)])
+  Fs.write_file("a.csv", text.trim_suffix("\n"))
+  expect_three_days(outcome_of(["a.csv"]))
+}
