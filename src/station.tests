@@ -139,3 +139,54 @@ test "any kind of space around a heading or a cell is ignored" {
   lines = rows.map(row => row.map(cell => "{space}{cell}{space}").join(","))
   expect read(lines.join("\n")) == [Row { line: 3, hour: 2, celsius: 4 }]
 }
+
+// Notes are built from so few pieces that a quote on one line often has a match on a later one.
+table Piece  | text: Str {
+  quote      | "\""
+  two_quotes | "\"\""
+  words      | "fans on"
+  quoted     | "\"a,b\""
+}
+
+type Note = List<Piece> where it.size <= 3
+
+// What's drawn for each line of a file.
+data Line { note: Note, is_crlf: Bool, has_empty_row_before: Bool }
+
+// Whether a note is a whole cell, without regard to any other line.
+fn is_whole_cell(note: Str) -> Bool {
+  inside = note.strip_prefix("\"") else return not note.has('"')
+  inside.strip_suffix("\"") is some(quoted) and not quoted.replace("\"\"", "").has('"')
+}
+
+test "each line is a row of its own, or the file fails at the first that isn't" (
+  headings: Line,
+  readings: List<Line>,
+  note_column: u8,
+  ends_in_line_break: Bool,
+) {
+  var text = "", number = 0, expected = List<Row>(), first_bad: Int? = none
+  for i, line in [headings] + readings {
+    ending = if line.is_crlf { "\r\n" } else { "\n" }
+    if line.has_empty_row_before {
+      text.add(if i == 0 { ending } else { ",,{ending}" })
+      number += 1
+    }
+
+    note = line.note.map(piece => piece.text).join("")
+    var cells: List<Text> = if i == 0 { ["time", "temp_c"] } else { ["{Hour.from_number(i)}", "6"] }
+    cells.insert(note_column % 3, note)
+    text.add(cells.join(","))
+    if i < readings.size or ends_in_line_break { text.add(ending) }
+
+    number += 1
+    if i > 0 { expected.push(Row { line: number, hour: i, celsius: 6 }) }
+    if first_bad is none and not is_whole_cell(note) { first_bad = number }
+  }
+
+  if first_bad is some(bad) {
+    expect read(text) fails BadLine { line, fault: :bad_csv(_) } and line == bad
+  } else {
+    expect read(text) == expected
+  }
+}
