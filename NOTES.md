@@ -22,10 +22,6 @@
 7. **Should a file that's replaced during a call fail its block?** Here it does, since it can't be
    told from another block's file that was moved there. So an app that calls while a sync program is
    running has to call again. The library could retry instead, and take longer.
-8. **May a cell hold a line break?** Here a quoted one may, as in any CSV. So two notes that are
-   each just a ditto mark (") make one cell, which hides the rows after the first, up to the second.
-   Those hours are listed as a gap, or not at all if they end the record. Refusing line breaks would
-   stop that, but would also refuse real notes of several lines.
 
 ## Rules that must always hold
 1. A gap longer than six hours is never interpolated, and its hours are reported as missing.
@@ -35,6 +31,8 @@
 5. No hour is counted twice, and none goes missing without my being told.
 6. The portions are those of the published dynamic model, so I can compare them with my variety's
    chill requirement.
+7. If a block gets a total, each line of its files, other than the headings and empty rows, was read
+   as a row of its own. No note can hide a reading from me.
 
 ## Other rules that a user would notice
 - A reading counts for the nearest hour, and half past goes to the later one. So a file with several
@@ -61,6 +59,8 @@
   heading with a no-break space isn't recognized.
 - Quotes have to be as standard CSV has them, even in a column that isn't used. So `6" snow`, or a
   space outside a quoted cell, fails the block.
+- A line ends with LF or CRLF. A CR alone fails the block, unless it's inside a quoted cell, where
+  it's just part of that cell.
 - A file is refused if it has two `time`, `temp_c` or `block` columns. Other headings may repeat.
 - A row of only commas and spaces is skipped. Any other needs a cell for each heading.
 - The model takes 0 °C as 273 K, as the published version does.

@@ -69,6 +69,10 @@ A file is CSV with a row of headings. Other columns than these are ignored.
 | `temp_c` | Degrees Celsius, from -90 to 60. An empty cell, `NA`, `N/A`, `NaN`, `-999` or `-9999` means no reading. |
 | `block` | Optional. If it's there, every row has to name the block that the file is listed for. |
 
+**A row is one line.** A quote that isn't closed on the line where it opens fails the block, and the
+failure names the file and that line. That holds in every column, used or not, and in the headings.
+So a note of several lines is refused, and so is a bare ditto mark (`"`), which CSV writes as `""""`.
+
 A block's files and rows may be in any order and may overlap, if they agree. A run of up to six
 hours with no reading is filled along a straight line. A longer one is refused, and adds no chill.
 
@@ -113,6 +117,8 @@ files does get one is only tested.
 **Only tested**
 - Splitting a file into rows and cells, skipping empty rows, reading a temperature, pairing it with
   its row's time, and refusing a row that names another block.
+- That each line is a row of its own, so that no note hides a reading. Generated files have quotes
+  in the headings and the rows, and have to give every row or fail at the first line that's wrong.
 - How a gap's date and hour of the day stand for its first hour, which the proofs take as given.
 - The values of the portions, starting the first stage again after a refused gap, and which hour's
   total a day shows. Generated orchards are written to files, and their reports are compared with a

@@ -42,39 +42,51 @@ pub fn parse(text: Str, block: Str, utc_offset_minutes: time.Offset) -> List<Row
     }
   }
 
-  {
-    // A named reader would refuse any repeated heading, even that of a column which isn't used.
-    var reader = csv.reader(text, ','), rows = List<Row>()
-    headings = if reader.next() {
-      reader.row.map(cell => unicode.trim(cell).lower_ascii())
-    } else {
-      []
-    }
-
-    columns = find_columns(headings, reader.line)
-
-    while reader.next() {
-      // A spreadsheet saves an empty row as a line of commas.
-      if reader.row.all(cell => unicode.trim(cell).is_empty()) { continue }
-
-      line = reader.line
-      if reader.row.size != headings.size { fail bad_csv(line, :wrong_cell_count) }
-      if columns.block is some(column) {
-        name = unicode.trim(reader.row[column])
-        if name != block { fail BadLine { line, fault: :other_block(name) } }
-      }
-
-      written = unicode.trim(reader.row[columns.time])
-      hour = hours.parse(written, utc_offset_minutes)
-        else fail BadLine { line, fault: :bad_time(written) }
-      celsius = parse_celsius(unicode.trim(reader.row[columns.celsius]), line)
-      rows.push(Row { line, hour, celsius })
-    }
-
-    rows
-  } catch csv.ParseError(e) {
-    fail bad_csv(e.line, e.kind)
+  // A named reader would refuse any repeated heading, even that of a column which isn't used.
+  var reader = csv.reader(text, ','), rows = List<Row>()
+  headings = if next_row(edit reader) {
+    reader.row.map(cell => unicode.trim(cell).lower_ascii())
+  } else {
+    []
   }
+
+  columns = find_columns(headings, reader.line)
+
+  while next_row(edit reader) {
+    // A spreadsheet saves an empty row as a line of commas.
+    if reader.row.all(cell => unicode.trim(cell).is_empty()) { continue }
+
+    line = reader.line
+    if reader.row.size != headings.size { fail bad_csv(line, :wrong_cell_count) }
+    if columns.block is some(column) {
+      name = unicode.trim(reader.row[column])
+      if name != block { fail BadLine { line, fault: :other_block(name) } }
+    }
+
+    written = unicode.trim(reader.row[columns.time])
+    hour = hours.parse(written, utc_offset_minutes)
+      else fail BadLine { line, fault: :bad_time(written) }
+    celsius = parse_celsius(unicode.trim(reader.row[columns.celsius]), line)
+    rows.push(Row { line, hour, celsius })
+  }
+
+  rows
+}
+
+// Reads the next row into `reader.row`, or returns false if there's none. CSV lets a quoted cell
+// run on to later lines, but then two notes that are each a ditto mark would hide the rows between
+// them.
+fn next_row(edit reader: csv.Reader) -> Bool fails BadLine {
+  has_row = reader.next() catch e {
+    // Only an open quote takes the reader past the row's first line, so that's the first fault.
+    fail bad_csv(reader.line, if e.line > reader.line { :unclosed_quote } else { e.kind })
+  }
+
+  if has_row and reader.row.any(cell => cell.has('\n')) {
+    fail bad_csv(reader.line, :unclosed_quote)
+  }
+
+  has_row
 }
 
 fn bad_csv(line: Size, kind: csv.ErrorKind) -> BadLine {

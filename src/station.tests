@@ -97,7 +97,7 @@ const other_headings: List<Text> = [
 
 data OtherColumn { at: u8, heading: u8, cell: Text }
 
-test "other columns make no difference, whatever they hold" (
+test "other columns make no difference, whatever they hold within a line" (
   others: List<OtherColumn>,
   celsius: Celsius,
 ) {
@@ -112,7 +112,37 @@ test "other columns make no difference, whatever they hold" (
   var writer = csv.Writer.for_programs(',')
   writer.write_row(headings)
   writer.write_row(cells)
-  expect read(writer.take_text()) == [Row { line: 2, hour: 2, celsius }]
+  text = writer.take_text()
+  if others.any(other => other.cell.has('\n')) {
+    expect read(text) fails BadLine { line: 2, fault: :bad_csv("a quote isn't closed") }
+  } else {
+    expect read(text) == [Row { line: 2, hour: 2, celsius }]
+  }
+}
+
+test "a line break is refused in a column that's used too, and in a row that's otherwise empty" {
+  row = each(
+    "\"north\n\",1970-01-01 02:00,4",
+    "north,\"1970-01-01 02:00\n\",4",
+    "north,1970-01-01 02:00,\"\n4\"",
+    ",,\"\n\"",
+  )
+  expect read("block,time,temp_c\n{row}\n") fails BadLine {
+    line: 2,
+    fault: :bad_csv("a quote isn't closed"),
+  }
+}
+
+test "a file fails for its first fault, even if a later line has another" {
+  (note, reason) =
+    each(("\"", "a quote isn't closed"), ("6\" snow", "an unquoted cell contains a quote"))
+  text = "time,temp_c,note\n1970-01-01 02:00,4,{note}\n1970-01-01 03:00,4,\"fans on\"\n"
+  expect read(text) fails BadLine { line: 2, fault: :bad_csv(found) } and found == reason
+}
+
+test "a CR alone doesn't end a line, so a quoted cell may hold one" {
+  expect read("time,temp_c,note\n1970-01-01 02:00,4,\"a\rb\"\n")
+    == [Row { line: 2, hour: 2, celsius: 4 }]
 }
 
 test "a column that's used can't be repeated, since the two might disagree" {
