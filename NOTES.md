@@ -1,27 +1,7 @@
 # Notes
 
 ## Open questions for the owner
-1. **How is a gap measured?** Here it's the number of hours that have no reading. Readings at 01:00
-   and 08:00 leave a gap of six hours, which is filled. If the six hours are meant to run from one
-   reading to the next, that gap should be refused. Times go to the nearest hour first, so even
-   readings at 00:30 and 08:29, almost eight hours apart, are bridged as a gap of six.
-2. **What does the model do at a refused gap?** Here banked portions stay, and the first stage
-   starts again from nothing, since a warm spell in the gap could have destroyed it. Carrying it
-   over would give about one portion more for such a gap in mild weather. Frost stores up more: a
-   gap of seven hours costs 3 portions after a week at -2 °C, and 8 after a month at -10 °C.
-3. **Can a block have two stations?** Here a block has one temperature for each hour. Two different
-   ones fail the block, and aren't averaged. To compare stations, give each a block of its own.
-4. **When does the season begin?** Here the count runs from a block's first row to its last, so the
-   app has to pass just that season's files.
-5. **Should a copy of another block's file be refused?** Here it counts for both blocks, unless it
-   has a `block` column. Requiring that column would stop it, but would refuse most loggers' files.
-   Comparing contents would only catch a copy that's exact.
-6. **Should a last line with no line break count?** Here it does, since many programs save files
-   that way. So if a file is cut short in its last temperature, 12.5 can be read as 1, or -9999 as
-   -9, with no warning. The alternative is to report that hour as missing.
-7. **Should a file that's replaced during a call fail its block?** Here it does, since it can't be
-   told from another block's file that was moved there. So an app that calls while a sync program is
-   running has to call again. The library could retry instead, and take longer.
+None.
 
 ## Rules that must always hold
 1. A gap longer than six hours is never interpolated, and its hours are reported as missing.
@@ -33,11 +13,15 @@
    chill requirement.
 7. If a block gets a total, each line of its files, other than the headings and empty rows, was read
    as a row of its own. No note can hide a reading from me.
+8. A block is told to try again only when one of its own files was replaced, and that never changes
+   another block's report.
 
 ## Other rules that a user would notice
 - A reading counts for the nearest hour, and half past goes to the later one. So a file with several
   readings an hour fails as soon as two of them differ. So can an hourly one whose times wander
   either side of half past.
+- A gap is its count of whole hours with no reading, after times have gone to the nearest hour. So
+  readings at 01:00 and 08:00 leave a gap of six, which is filled, and so do 00:30 and 08:29.
 - A time that's only a date means midnight.
 - A temperature is rounded to a thousandth of a degree, and an interpolated one toward the earlier
   reading.
@@ -50,9 +34,12 @@
 - Two paths are the same file if they're spelled alike, or lead to one file by a symbolic or hard
   link. All paths are looked up before any file is read. One that can't be fails its block, even if
   the file could be read a moment later, since it might be another block's.
-- For the same reason, a block fails if one of its files is moved or replaced between being looked
-  up and being read. The message says to try again. Adding rows to a file doesn't replace it.
-  Replacing one block's files doesn't affect the other blocks.
+- For the same reason, a block fails if one of its paths is found to lead to a different file from
+  the one first looked up, at any stage of the call. That's a problem of its own kind, which holds
+  the path and says to try again. The library doesn't retry. A file that's missing, or can't be
+  looked up, opened or read, is unreadable, even if a sync took it away during the call. Adding rows
+  to a file doesn't replace it.
+- If several of a block's files can't be used, its problem is that of the first in its list.
 - Headings may be in any case, and any kind of space around a heading or a cell is ignored. A
   block's name has to match exactly.
 - Files are read as UTF-8. In another encoding, a block's name with an accent doesn't match, and a

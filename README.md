@@ -73,8 +73,23 @@ A file is CSV with a row of headings. Other columns than these are ignored.
 failure names the file and that line. That holds in every column, used or not, and in the headings.
 So a note of several lines is refused, and so is a bare ditto mark (`"`), which CSV writes as `""""`.
 
-A block's files and rows may be in any order and may overlap, if they agree. A run of up to six
-hours with no reading is filled along a straight line. A longer one is refused, and adds no chill.
+A block's files and rows may be in any order and may overlap, if they agree. A block has one
+temperature for each hour, and two that differ fail it. To compare two stations, give each a block
+of its own.
+
+A run of up to six hours with no reading is filled along a straight line. A longer one is refused,
+and adds no chill.
+
+## Limits
+- **A refused gap usually leaves the total a little low.** Banked portions stay, but the model's
+  first stage starts again, since carrying it over would be a way of bridging the gap. That costs
+  about one portion in mild weather, and several after long frost: a gap of seven hours costs 3
+  after a week at -2 °C, and 8 after a month at -10 °C.
+- **The count runs from a block's first row to its last,** so pass just one season's files.
+- **A copy of another block's file isn't looked for,** and counts for both blocks. To guard against
+  that, give your files a `block` column.
+- **A file that's cut short within its last temperature can give one wrong reading,** with no
+  warning, since a last line with no line break counts. 12.5 could be read as 1, or -9999 as -9.
 
 ## What's proved, and what's tested
 These are proved, for every input. They're about the blocks that get a total: that a block with good
