@@ -31,7 +31,7 @@ river
 Add `stet_chill = { path = "dist/rust" }` to your dependencies.
 
 ```rust
-use stet_chill::{accumulate, stet, Block, Outcome};
+use stet_chill::{accumulate, stet, Block, Outcome, Problem};
 
 async fn show_chill() -> Result<(), Box<dyn std::error::Error>> {
     let orchard = [Block { name: "hill".into(), files: vec!["sample/hill/station.csv".into()] }];
@@ -42,6 +42,9 @@ async fn show_chill() -> Result<(), Box<dyn std::error::Error>> {
                     println!("{} {} {:.2}", report.block, day.date, day.portions);
                 }
                 println!("{} gaps filled, {} refused", chill.filled.len(), chill.refused.len());
+            }
+            Outcome::Failed(Problem::Replaced { path }) => {
+                eprintln!("{}: call again once {path} has been synced", report.block)
             }
             Outcome::Failed(problem) => eprintln!("{}: {problem}", report.block),
         }
@@ -55,10 +58,12 @@ fn main() -> Result<(), Box<dyn std::error::Error>> {
 ```
 
 A file that can't be used fails its own block, with the path and line, and the other blocks still
-get totals. A block also fails if a file is moved or replaced while the call waits to read it, so
-call again after a sync. The whole call fails if two blocks have the same name or list the same
-file. The call works on your thread, and hands it back between files. Dropping the future cancels
-it.
+get totals. The whole call fails if two blocks have the same name or list the same file. The call
+works on your thread, and hands it back between files. Dropping the future cancels it.
+
+If a path comes to lead to a different file while the call waits to read it, its block fails with
+`Problem::Replaced`, which holds the path. The library doesn't retry, so call again when your sync
+has ended. A file that's missing, or can't be looked up, opened or read, is `Problem::Unreadable`.
 
 ## Station files
 A file is CSV with a row of headings. Other columns than these are ignored.

@@ -1,4 +1,5 @@
 import io
+import sim
 import system { FakeDisk }
 import tasks
 import ./src/hours { Hour }
@@ -197,7 +198,7 @@ test "a file that's moved to another block during the call doesn't count for tha
     },
   )
 
-  expect reports[1].outcome is :failed(:unreadable("s.csv", _))
+  expect reports[1].outcome == :failed(:replaced("s.csv"))
 }
 
 test "a file that a logger adds to during the call still counts" {
@@ -322,4 +323,45 @@ test "quotes that close on their own line are read, even on a last line with no 
   text = three_days([(24, `"fans on, 6"" snow"`), (25, `""""`), (73, `""""`)])
   Fs.write_file("a.csv", text.trim_suffix("\n"))
   expect_three_days(outcome_of(["a.csv"]))
+}
+
+// A call looks both paths up, then both again, and then opens each file.
+test "a file that's replaced fails its block with a kind of its own, whenever that's noticed" {
+  sim.set_max_delay(0ms)
+  for path in ["hill.csv", "river.csv", "new.csv"] { Fs.write_file(path, three_days([])) }
+  lookups = each(1..=4)
+  (reports, _) = tasks.all(
+    () => accumulate(hill_and_river(), 0),
+    () => {
+      while FileInfo.stat.calls.size < lookups { _ = tasks.sleep(0s) }
+      io.rename("new.csv", "hill.csv", durable: false)
+    },
+  )
+
+  expect reports[0].outcome == :failed(:replaced("hill.csv"))
+  expect message(reports[0].outcome)
+    == "hill.csv: the file was replaced during the call, so try again"
+  expect_three_days(reports[1].outcome)
+
+  // The second lookup is the third in all. If that noticed the change, hill's file isn't opened.
+  expect Disk.open.calls.size == if lookups < 3 { 1 } else { 2 }
+
+  for report in accumulate(hill_and_river(), 0) { expect_three_days(report.outcome) }
+}
+
+test "a file that's missing is unreadable, whenever it went" {
+  sim.set_max_delay(0ms)
+  for path in ["hill.csv", "river.csv"] { Fs.write_file(path, three_days([])) }
+  lookups = each(0..=4)
+  if lookups == 0 { io.remove("hill.csv", durable: false) }
+  (reports, _) = tasks.all(
+    () => accumulate(hill_and_river(), 0),
+    () => {
+      while FileInfo.stat.calls.size < lookups { _ = tasks.sleep(0s) }
+      if lookups > 0 { io.remove("hill.csv", durable: false) }
+    },
+  )
+
+  expect reports[0].outcome == :failed(:unreadable("hill.csv", "hill.csv: no such file or folder"))
+  expect_three_days(reports[1].outcome)
 }

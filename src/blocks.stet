@@ -31,6 +31,8 @@ pub type Problem =
   | conflict(hour: Hour, first: Place, second: Place)
   // The block has no files, or they have only headings.
   | no_rows
+  // The path came to lead to a different file during the call, so another call may succeed.
+  | replaced(path: Text)
 
 Problem is Shown {
   fn text(self) -> Text {
@@ -40,6 +42,7 @@ Problem is Shown {
       :conflict(hour, first, second) =>
         "{first} and {second} give different temperatures for {hour}"
       :no_rows => "there are no rows to count"
+      :replaced(path) => "{path}: the file was replaced during the call, so try again"
     }
   }
 }
@@ -122,13 +125,14 @@ fn read_file(file: File) -> Text fails Problem | NoAnswer {
   id = match file.lookup {
     :found(id) => id
     :unknown(reason) => fail Problem.unreadable(file.path, reason)
+    :replaced => fail Problem.replaced(file.path)
   }
 
   give_way()
 
   {
     opened = io.open(to_path(file.path))
-    if id_of(opened.stat()) != id { fail Problem.unreadable(file.path, replaced(file.path)) }
+    if id_of(opened.stat()) != id { fail Problem.replaced(file.path) }
 
     // Loggers often write a degree sign in Latin-1, in the heading of a column that isn't used.
     opened.read_all().utf8_lossy()
@@ -138,17 +142,13 @@ fn read_file(file: File) -> Text fails Problem | NoAnswer {
   }
 }
 
-pub fn replaced(path: Str) -> Text {
-  "{path}: the file was replaced during the call, so try again"
-}
-
 // What identifies a file, whichever path or link leads to it.
 pub data FileId { device: Int, inode: Int }
 
 fn id_of(stat: io.Stat) -> FileId { FileId { device: stat.device, inode: stat.inode } }
 
-// What was found at one of a block's paths.
-pub type Lookup = found(FileId) | unknown(reason: Text)
+// What was found at one of a block's paths. It's `replaced` if two lookups found different files.
+pub type Lookup = found(FileId) | unknown(reason: Text) | replaced
 
 pub fn look_up(path: Str) -> Lookup fails NoAnswer {
   claim before io.stat(opened) { last to_path(path) returned given and given == opened }

@@ -53,12 +53,10 @@ fn confirm_files(listing: Listing) -> Listing fails NoAnswer {
 
 // Looks the path up again, and keeps the file's identity only if it's still the same.
 fn confirm(file: File) -> File fails NoAnswer {
-  if file.lookup is :unknown(_) { return file }
+  if file.lookup is not :found(_) { return file }
 
   lookup = blocks.look_up(file.path)
-  if lookup is :found(_) and lookup != file.lookup {
-    return File { ..file, lookup: :unknown(blocks.replaced(file.path)) }
-  }
+  if lookup is :found(_) and lookup != file.lookup { return File { ..file, lookup: :replaced } }
 
   File { ..file, lookup }
 }
@@ -108,7 +106,7 @@ pub fn check_separate(listings: [Listing]) fails Mixup {
 
 // A file has no identity but one that the system gave for its path.
 spec fn was_looked_up(file: File) -> Bool {
-  file.lookup is :unknown(_)
+  file.lookup is not :found(_)
     or any blocks.look_up(path) returned lookup { path == file.path and lookup == file.lookup }
 }
 

@@ -30,14 +30,26 @@ fn write_orchard() -> List<Block> {
   })
 }
 
-// A block keeps its total. If one of its own files was touched, it may be unreadable instead.
-fn expect_unharmed(reports: [Report], undisturbed: [Report], touched: [FileNumber]) {
+// A block keeps its total, or fails for one of its own files. It's told to try again only if that
+// one was replaced, and that it's unreadable only if it may have been missing.
+fn expect_unharmed(
+  reports: [Report],
+  undisturbed: [Report],
+  replaced: [FileNumber],
+  missing: [FileNumber],
+) {
   for i, report in reports {
     expect undisturbed[i].outcome is :counted(_)
-    expect report == undisturbed[i]
-      or (report.outcome is :failed(:unreadable(path, _))
-        and touched.any(file => file / 2 == i and "{path_of(file)}" == path))
+    match report.outcome {
+      :failed(:replaced(path)) => expect has_own_path(replaced, i, path)
+      :failed(:unreadable(path, _)) => expect has_own_path(missing, i, path)
+      else => expect report == undisturbed[i]
+    }
   }
+}
+
+fn has_own_path(files: [FileNumber], block: Int, path: Str) -> Bool {
+  files.any(file => file / 2 == block and "{path_of(file)}" == path)
 }
 
 type How = move | swap | symbolic_link | hard_link
@@ -88,7 +100,11 @@ test "however files are moved or linked, a block gets its own total or none" (
     },
   )
 
-  expect_unharmed(reports, undisturbed, redirects.flat_map(step => [step.from, step.to]))
+  // Either path may be left with no file, or with a link that leads nowhere.
+  touched = redirects.flat_map(step => [step.from, step.to])
+  replaced =
+    redirects.flat_map(step => if step.how is :swap { [step.from, step.to] } else { [step.to] })
+  expect_unharmed(reports, undisturbed, replaced, touched)
 }
 
 // Puts a new version in the file's place. The next new file gets the old inode, as on ext4. The
@@ -114,7 +130,7 @@ test "a new file that gets another's old inode isn't taken for a shared file" {
   )
 
   expect io.stat(path_of(5))?.inode == old_inode
-  expect reports[0].outcome is :failed(:unreadable("data/0.csv", _))
+  expect reports[0].outcome == :failed(:replaced("data/0.csv"))
   expect reports[1..] == undisturbed[1..]
 }
 
@@ -135,5 +151,27 @@ test "a sync never fails the call, or a block whose files it left alone" (
     },
   )
 
-  expect_unharmed(reports, undisturbed, steps.map(((_, file)) => file))
+  // This sync removes a file before it puts the new one in its place.
+  synced = steps.map(((_, file)) => file)
+  expect_unharmed(reports, undisturbed, synced, synced)
+}
+
+test "a sync that renames new files into place never makes a block unreadable" (
+  steps: List<(u8, FileNumber)>,
+) {
+  orchard = write_orchard()
+  undisturbed = accumulate(orchard, 0)
+  (reports, _) = tasks.all(
+    () => accumulate(orchard, 0),
+    () => {
+      for (delay, file) in steps {
+        wait_turns(delay)
+        Fs.write_file("data/new", contents_of(file))
+        io.rename("data/new", path_of(file), durable: false)
+      }
+    },
+  )
+
+  expect_unharmed(reports, undisturbed, steps.map(((_, file)) => file), missing: [])
+  expect accumulate(orchard, 0) == undisturbed
 }

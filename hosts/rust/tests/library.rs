@@ -227,42 +227,76 @@ fn a_hard_link_to_another_blocks_file_is_refused() {
     ));
 }
 
+/// Makes a call, and runs `change` after every path is looked up and before these blocks are read.
 #[cfg(unix)]
-#[test]
-fn a_link_made_during_the_call_does_not_count_for_two_blocks() {
-    let folder = Folder::new("late-link");
-    let north = folder.write("north.csv", "2026-12-01 00:00,4\n");
-    let south = folder.write("south.csv", "2026-12-25 00:00,20\n");
-
-    // The first block's file is a pipe, which holds the call up once every path is looked up.
+fn accumulate_during(
+    folder: &Folder,
+    blocks: &[Block],
+    change: impl FnOnce() + Send + 'static,
+) -> Vec<Report> {
+    // An extra block comes first. Its file is a pipe, which holds the call up.
     let slow = folder.path("slow.csv");
     assert!(Command::new("mkfifo")
         .arg(&slow)
         .status()
         .unwrap()
         .success());
-    let orchard = [
-        block("slow", &slow),
-        block("north", &north),
-        block("south", &south),
-    ];
+    let orchard = [&[block("slow", &slow)], blocks].concat();
     let meddler = thread::spawn(move || {
         let mut pipe = fs::File::create(slow).unwrap();
-        fs::remove_file(&south).unwrap();
-        std::os::unix::fs::symlink(north, south).unwrap();
+        change();
         std::io::Write::write_all(&mut pipe, b"time,temp_c\n2026-12-01 00:00,4\n").unwrap();
     });
 
-    let reports = block_on(accumulate(&orchard, 0)).unwrap();
-    assert_eq!(chill(&reports[0]).days.len(), 1);
-    assert_eq!(chill(&reports[1]).days.len(), 1);
-    assert!(
-        matches!(
-            reports[2].outcome,
-            Outcome::Failed(Problem::Unreadable { .. })
-        ),
-        "{:?}",
-        reports[2]
-    );
+    let mut reports = block_on(accumulate(&orchard, 0)).unwrap();
+    assert_eq!(chill(&reports.remove(0)).days.len(), 1);
     meddler.join().unwrap();
+    reports
+}
+
+#[cfg(unix)]
+#[test]
+fn a_link_made_during_the_call_does_not_count_for_two_blocks() {
+    let folder = Folder::new("late-link");
+    let north = folder.write("north.csv", "2026-12-01 00:00,4\n");
+    let south = folder.write("south.csv", "2026-12-25 00:00,20\n");
+    let orchard = [block("north", &north), block("south", &south)];
+
+    let path = south.clone();
+    let reports = accumulate_during(&folder, &orchard, move || {
+        fs::remove_file(&south).unwrap();
+        std::os::unix::fs::symlink(north, south).unwrap();
+    });
+    assert_eq!(chill(&reports[0]).days.len(), 1);
+    assert_eq!(
+        reports[1].outcome,
+        Outcome::Failed(Problem::Replaced { path })
+    );
+}
+
+#[cfg(unix)]
+#[test]
+fn an_app_can_tell_when_to_call_again() {
+    let folder = Folder::new("again");
+    let rows: String = (0..72)
+        .map(|hour| format!("2026-12-0{} {:02}:00,6.0\n", hour / 24 + 1, hour % 24))
+        .collect();
+    let [hill, river, new] = ["hill.csv", "river.csv", "new"].map(|name| folder.write(name, &rows));
+    let orchard = [block("hill", &hill), block("river", &river)];
+    let totals = |report: &Report| -> Vec<String> {
+        let days = chill(report).days.iter();
+        days.map(|day| format!("{:.2}", day.portions)).collect()
+    };
+
+    let path = hill.clone();
+    let reports = accumulate_during(&folder, &orchard, || fs::rename(new, hill).unwrap());
+    assert_eq!(
+        reports[0].outcome,
+        Outcome::Failed(Problem::Replaced { path })
+    );
+    assert_eq!(totals(&reports[1]), ["0.00", "0.98", "1.96"]);
+
+    let again = block_on(accumulate(&orchard, 0)).unwrap();
+    assert_eq!(totals(&again[0]), ["0.00", "0.98", "1.96"]);
+    assert_eq!(again[1], reports[1]);
 }
