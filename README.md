@@ -97,8 +97,8 @@ and adds no chill.
   warning, since a last line with no line break counts. 12.5 could be read as 1, or -9999 as -9.
 
 ## What's proved, and what's tested
-These are proved, for every input. They're about the blocks that get a total: that a block with good
-files does get one is only tested.
+These are proved, for every input. Most are about the blocks that get a total: that a block with
+good files does get one is only tested.
 
 **Gaps**
 - An interpolated temperature is in a gap of at most six hours. It lies between the readings on
@@ -134,6 +134,11 @@ files does get one is only tested.
   another block's file isn't noticed, unless it has a `block` column. Nor is a new file that takes
   over both the path and the inode of one that's removed during the call.
 
+**Calling again**
+- A block fails with `Replaced` only for one of its own paths, and only if the system gave two
+  different identities for that path during the call. So a file that's just missing or forbidden
+  never gets it.
+
 **Only tested**
 - Splitting a file into rows and cells, skipping empty rows, reading a temperature, pairing it with
   its row's time, and refusing a row that names another block.
@@ -143,7 +148,8 @@ files does get one is only tested.
 - The values of the portions, starting the first stage again after a refused gap, and which hour's
   total a day shows. Generated orchards are written to files, and their reports are compared with a
   plain version of the published equations, but not with another chill calculator.
-- That files which are replaced during a call fail no block but their own.
+- That a replaced file does reach the app as `Replaced`, at whatever stage it's noticed, and that it
+  changes no other block's report.
 - The wording of a failure, and the file and line that it names.
 - The Rust caller, real files and links, awaiting and canceling, calls on several threads, and
   what's reported when the disk fails.

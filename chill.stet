@@ -42,6 +42,13 @@ export fn accumulate(orchard: [Block], utc_offset_minutes: time.Offset) waits ->
     last check_separate(checked) returned _ and checked.has(listing)
   }
 
+  // **A block is told to try again only for a file of its own.**
+  claim if succeeds {
+    every i, report in result {
+      if report.outcome is :failed(:replaced(path)) { orchard[i].files.has(path) }
+    }
+  }
+
   // **Every time is read on the orchard's clock.**
   claim before hours.parse(_, offset) { offset == utc_offset_minutes }
 

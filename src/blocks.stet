@@ -76,6 +76,11 @@ pub fn count(block: Listing, utc_offset_minutes: time.Offset) -> Outcome fails N
     last totals.accumulate returned accumulated and identical(chill, accumulated)
   }
 
+  // **It's told to try again only if one of its own files was found to be replaced.**
+  claim if succeeds and result is :failed(:replaced(path)) {
+    any read_file(file) failed Problem.replaced(_) { block.files.has(file) and file.path == path }
+  }
+
   :counted(chill_of(block, utc_offset_minutes) catch Problem(problem) { return :failed(problem) })
 }
 
@@ -120,6 +125,12 @@ fn read_file(file: File) -> Text fails Problem | NoAnswer {
       and result == contents.utf8_lossy()
   }
 
+  // **It's called replaced just when a different file was found there,** earlier or once it's open.
+  claim (fails Problem.replaced(_))
+    == (file.lookup is :replaced or any io.File.stat returned stat {
+      file.lookup != :found(FileId { device: stat.device, inode: stat.inode })
+    })
+
   claim never uses files except [io.open, io.File.stat, io.File.read_all]
 
   id = match file.lookup {
@@ -155,6 +166,8 @@ pub fn look_up(path: Str) -> Lookup fails NoAnswer {
   claim if succeeds and result is :found(id) {
     last io.stat returned some(stat) and stat.device == id.device and stat.inode == id.inode
   }
+
+  claim if succeeds { result is not :replaced }
 
   give_way()
   found = io.stat(to_path(path)) catch e { return :unknown(e.unquoted()) }

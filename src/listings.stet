@@ -45,7 +45,10 @@ fn confirm_files(listing: Listing) -> Listing fails NoAnswer {
   }
 
   claim if succeeds {
-    every i, file in result.files { file.path == listing.files[i].path and was_looked_up(file) }
+    every i, file in result.files {
+      file.path == listing.files[i].path
+        and (was_looked_up(file) or has_changed(listing.files[i], file))
+    }
   }
 
   Listing { ..listing, files: listing.files.map(file => confirm(file)) }
@@ -53,6 +56,13 @@ fn confirm_files(listing: Listing) -> Listing fails NoAnswer {
 
 // Looks the path up again, and keeps the file's identity only if it's still the same.
 fn confirm(file: File) -> File fails NoAnswer {
+  // **It's called replaced just when this lookup finds a different file.**
+  claim if succeeds and file.lookup is :found(first) {
+    last blocks.look_up(path) returned again
+      and path == file.path
+      and (result.lookup is :replaced) == (again is :found(second) and second != first)
+  }
+
   if file.lookup is not :found(_) { return file }
 
   lookup = blocks.look_up(file.path)
@@ -104,10 +114,30 @@ pub fn check_separate(listings: [Listing]) fails Mixup {
 
 // The terms of the claims above.
 
-// A file has no identity but one that the system gave for its path.
+// A file has no identity but one that the system gave for its path, and is only called replaced if
+// the system gave two.
 spec fn was_looked_up(file: File) -> Bool {
-  file.lookup is not :found(_)
-    or any blocks.look_up(path) returned lookup { path == file.path and lookup == file.lookup }
+  match file.lookup {
+    :unknown(_) => true
+    :found(_) => any blocks.look_up(path) returned lookup {
+      path == file.path and lookup == file.lookup
+    }
+    :replaced => any blocks.look_up(one) returned :found(first) {
+      one == file.path and any blocks.look_up(other) returned :found(second) {
+        other == file.path and first != second
+      }
+    }
+  }
+}
+
+// The file is called replaced, as it already was or because a new lookup found another in its
+// place.
+spec fn has_changed(earlier: File, file: File) -> Bool {
+  file.lookup is :replaced
+    and (earlier.lookup is :replaced
+      or (earlier.lookup is :found(first) and any blocks.look_up(path) returned :found(second) {
+        path == file.path and second != first
+      }))
 }
 
 pub spec fn lists(listing: Listing, block: Block) -> Bool {
