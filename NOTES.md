@@ -15,6 +15,12 @@ None.
    as a row of its own. No note can hide a reading from me.
 8. A block is told to try again only when one of its own files was replaced, and that never changes
    another block's report.
+9. A season's answer doesn't depend on which other seasons I ask for. No reading outside it counts
+   toward its totals, except as one end of a filled gap with hours inside it.
+10. A variety is called met just when the season's total reaches its requirement, and at the first
+    hour that it does. It's never called short while an hour is missing.
+11. Rules 1 to 8 also hold in every season. Each hour of a season with data has one temperature or
+    is reported missing, never both.
 
 ## Other rules that a user would notice
 - A reading counts for the nearest hour, and half past goes to the later one. So a file with several
@@ -28,9 +34,9 @@ None.
 - Rows with no reading at the start or the end of a block's record are a refused gap, however short,
   since there's nothing on one side to interpolate from.
 - A reading stands for the hour that begins at its time, so one at midnight belongs to the new day.
-- Every day from a block's first row to its last is listed, even if it has no readings. Hours before
-  the first row and after the last aren't counted as missing.
-- A block with no rows fails, and doesn't get a total of zero.
+- Without seasons, every day from a block's first row to its last is listed, even if it has no
+  readings. Hours before the first row and after the last aren't counted as missing.
+- A block with no rows fails, and doesn't get a total of zero or seasons without data.
 - Two paths are the same file if they're spelled alike, or lead to one file by a symbolic or hard
   link. All paths are looked up before any file is read. One that can't be fails its block, even if
   the file could be read a moment later, since it might be another block's.
@@ -51,3 +57,24 @@ None.
 - A file is refused if it has two `time`, `temp_c` or `block` columns. Other headings may repeat.
 - A row of only commas and spaces is skipped. Any other needs a cell for each heading.
 - The model takes 0 °C as 273 K, as the published version does.
+
+### Seasons and varieties
+- A season runs from 00:00 on its first date through the 23:00 hour of its last, on the orchard's
+  clock. It starts from zero, with an empty first stage. Seasons may overlap, repeat and come in any
+  order, and the answer follows the order of the blocks, seasons and varieties.
+- Whether a gap is filled is decided from all of the block's rows. A filled gap with any hour in the
+  season is listed whole, but only its hours inside count.
+- A refused gap is listed by just its hours inside the season. Hours before the block's first row or
+  after its last are refused too, however few, and an unbroken run of missing hours is one gap.
+- A season with no reading in it has no data: no days, gaps or verdicts. A row with no reading isn't
+  a reading.
+- A variety that isn't met is short if none of the season's hours is missing, and otherwise unsure.
+  The total is compared unrounded, and the hour that meets a requirement may be a filled one.
+- Each block counts its own varieties' seasons that were met, short, unsure and without data. A
+  season that's asked for twice counts twice, and a block that fails has no counts.
+- The library doesn't know today's date. Hours of a season that are still to come are missing.
+- A bad line or a conflict fails its block, even if it's outside every season.
+- The whole call fails, before any path is looked up, if there are no seasons, a season ends before
+  it starts or has more than 366 days, a requirement isn't a finite number above zero, or one block
+  lists a variety's name twice. Only the first mistake is reported, and seasons are checked first.
+- Varieties' names are compared exactly, so `Mid` and `mid` are two varieties.
