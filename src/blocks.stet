@@ -4,6 +4,7 @@ import io
 import system
 import tasks
 import time
+import ./gaps { Record }
 import ./hours { Hour }
 import ./merge { Conflict, Entry }
 import ./station { Fault }
@@ -51,12 +52,25 @@ Problem is Shown {
 pub type Outcome = counted(Chill) | failed(Problem)
 
 pub fn count(block: Listing, utc_offset_minutes: time.Offset) -> Outcome fails NoAnswer {
-  // **Only its own readings.**
-  claim before read_file(file) { block.files.has(file) }
-  claim if succeeds and result is :counted(_) {
-    every file in block.files { file.lookup is :found(_) }
+  // **The block gets the chill of its own record, or the problem that reading it had.**
+  claim before read_record(given, _) { given == block }
+  claim before totals.accumulate(record) { last read_record returned found and found == record }
+  claim if succeeds and result is :counted(chill) {
+    last totals.accumulate returned accumulated and identical(chill, accumulated)
   }
 
+  claim if succeeds and result is :counted(_) { was_all_found(block) }
+  claim if succeeds and result is :failed(:replaced(path)) { was_replaced(block, path) }
+  claim never uses files except [read_record]
+
+  record = read_record(block, utc_offset_minutes) catch Problem(problem) { return :failed(problem) }
+  :counted(totals.accumulate(record))
+}
+
+fn read_record(block: Listing, utc_offset_minutes: time.Offset) -> Record fails Problem | NoAnswer {
+  // **Only its own readings.**
+  claim before read_file(file) { block.files.has(file) }
+  claim if succeeds { was_all_found(block) }
   claim never uses files except [read_file]
 
   // **A file is parsed as this block's,** so a row that names another is refused.
@@ -65,26 +79,16 @@ pub fn count(block: Listing, utc_offset_minutes: time.Offset) -> Outcome fails N
   }
 
   // **Every row of every file counts,** even one with no reading, and nothing else does.
-  claim before totals.accumulate(record) {
+  claim if succeeds {
     last merge.merge(entries) returned some(merged)
-      and merged == record
+      and merged == result
       and are_the_parsed_rows(entries)
       and every file in block.files { was_parsed(file) }
   }
 
-  claim if succeeds and result is :counted(chill) {
-    last totals.accumulate returned accumulated and identical(chill, accumulated)
-  }
-
   // **It's told to try again only if one of its own files was found to be replaced.**
-  claim if succeeds and result is :failed(:replaced(path)) {
-    any read_file(file) failed Problem.replaced(_) { block.files.has(file) and file.path == path }
-  }
+  claim if fails Problem.replaced(path) { was_replaced(block, path) }
 
-  :counted(chill_of(block, utc_offset_minutes) catch Problem(problem) { return :failed(problem) })
-}
-
-fn chill_of(block: Listing, utc_offset_minutes: time.Offset) -> Chill fails Problem | NoAnswer {
   var entries = List<Entry>()
   for i, file in block.files {
     invariant are_the_parsed_rows(entries)
@@ -104,7 +108,7 @@ fn chill_of(block: Listing, utc_offset_minutes: time.Offset) -> Chill fails Prob
     fail Problem.conflict(Hour.from_number(first.row.hour), block.place(first), block.place(second))
   }
 
-  totals.accumulate(record else fail Problem.no_rows)
+  record else fail Problem.no_rows
 }
 
 fn Listing.place(self, entry: Entry) -> Place {
@@ -185,6 +189,14 @@ fn give_way() fails NoAnswer {
 fn to_path(path: Str) -> Path { system.any_path(path) }
 
 // The terms of the claims above.
+
+spec fn was_all_found(block: Listing) -> Bool {
+  every file in block.files { file.lookup is :found(_) }
+}
+
+spec fn was_replaced(block: Listing, path: Str) -> Bool {
+  any read_file(file) failed Problem.replaced(_) { block.files.has(file) and file.path == path }
+}
 
 spec fn was_parsed(file: File) -> Bool {
   any read_file(given) returned contents {
