@@ -1,8 +1,12 @@
-// Turns one block's record into its running total by day.
+// Turns one block's temperatures into its running total, by hour and by day.
 
 import time
 import ./gaps { FilledGap, Reading, Record, RefusedGap }
+import ./hours { HourNumber }
 import ./model { Model }
+
+// The running total of chill portions, once this hour's temperature has been counted.
+pub data Total { hour: HourNumber, portions: F64 }
 
 // One day on the orchard's clock.
 pub data Day {
@@ -28,7 +32,7 @@ pub fn accumulate(record: Record) -> Chill {
   spec temperatures = gaps.fill(record).temperatures
 
   // **Every day is listed,** with the number of its hours that have no temperature.
-  claim are_the_days(result.days, record, temperatures)
+  claim are_the_days(result.days, record.first, record.last, by_hour(temperatures))
 
   // **The model runs once for each temperature,** in order of time.
   claim Model.add_hour.calls.size == temperatures.size
@@ -41,53 +45,67 @@ pub fn accumulate(record: Record) -> Chill {
 
   series = gaps.fill(record)
   Chill {
-    days: by_day(record, series.temperatures),
+    days: by_day(by_hour(series.temperatures), record.first, record.last),
     filled: series.filled,
     refused: series.refused,
   }
 }
 
-fn by_day(record: Record, temperatures: [Reading]) -> List<Day> {
-  proved require gaps.is_in_order(temperatures, record.first, record.last)
-  claim every i in 1..result.size { result[i - 1].portions <= result[i].portions }
-  claim are_the_days(result, record, temperatures)
+// Runs the model from zero, and returns a total for each hour that has a temperature.
+pub fn by_hour(temperatures: [Reading]) -> List<Total> {
+  claim result.size == temperatures.size
+  claim every i, total in result { total.hour == temperatures[i].hour }
+  claim never_falls(result)
   claim Model.add_hour.calls.size == temperatures.size
   claim before Model.add_hour(_, celsius) {
     temperatures.get(Model.add_hour.calls.size)?.celsius == celsius
   }
 
-  var days = List<Day>(), model = Model.new(), used = 0
-  for day in record.first.floor_div(24)..record.last.floor_div(24) + 1 {
-    invariant if days.last() is some(yesterday) { yesterday.portions <= model.portions }
-    invariant days.size == day - record.first.floor_div(24)
+  var totals = List<Total>(), model = Model.new()
+  for i, reading in temperatures {
+    invariant every total in totals { total.portions <= model.portions }
+    invariant Model.add_hour.calls.size == i
+
+    if i > 0 and reading.hour != temperatures[i - 1].hour + 1 { model.interrupt() }
+    model.add_hour(reading.celsius)
+    totals.push(Total { hour: reading.hour, portions: model.portions })
+  }
+
+  totals
+}
+
+// Lists every day from that of hour `first` to that of hour `last`.
+pub fn by_day(totals: [Total], first: HourNumber, last: HourNumber) -> List<Day> {
+  proved require first <= last, is_in_order(totals, first, last), never_falls(totals)
+  claim every i in 1..result.size { result[i - 1].portions <= result[i].portions }
+  claim are_the_days(result, first, last, totals)
+
+  var days = List<Day>(), used = 0
+  for day in first.floor_div(24)..last.floor_div(24) + 1 {
+    invariant if days.last() is some(yesterday) { yesterday.portions <= latest(totals[..used]) }
+    invariant days.size == day - first.floor_div(24)
     invariant every i, listed in days {
-      is_day(listed, record.first.floor_div(24) + i, record, temperatures)
+      is_day(listed, first.floor_div(24) + i, first, last, totals)
     }
 
-    invariant every i in 0..used { temperatures[i].hour < day * 24 }
-    invariant every i in used..temperatures.size { temperatures[i].hour >= day * 24 }
-    invariant Model.add_hour.calls.size == used
+    invariant every i in 0..used { totals[i].hour < day * 24 }
+    invariant every i in used..totals.size { totals[i].hour >= day * 24 }
 
-    start = max(day * 24, record.first)
-    end = min(day * 24 + 24, record.last + 1)
+    start = max(day * 24, first)
+    end = min(day * 24 + 24, last + 1)
     used_before = used
-    while used < temperatures.size and temperatures[used].hour < end {
-      invariant every i in used_before..used { temperatures[i].hour < end }
-      invariant temperatures[..used].count(reading => reading.hour.floor_div(24) == day)
-        == used - used_before
-      invariant Model.add_hour.calls.size == used
+    while used < totals.size and totals[used].hour < end {
+      invariant every i in used_before..used { totals[i].hour < end }
+      invariant totals[..used].count(total => total.hour.floor_div(24) == day) == used - used_before
 
-      reading = temperatures[used]
-      if used > 0 and reading.hour != temperatures[used - 1].hour + 1 { model.interrupt() }
-      model.add_hour(reading.celsius)
       used += 1
     }
 
-    prove every i in used..temperatures.size { temperatures[i].hour >= day * 24 + 24 }
-    prove temperatures.count(reading => reading.hour.floor_div(24) == day) == used - used_before
+    prove every i in used..totals.size { totals[i].hour >= day * 24 + 24 }
+    prove totals.count(total => total.hour.floor_div(24) == day) == used - used_before
     days.push(Day {
       date: time.Date.from_day_number(day),
-      portions: model.portions,
+      portions: latest(totals[..used]),
       missing_hours: end - start - (used - used_before),
     })
   }
@@ -95,18 +113,31 @@ fn by_day(record: Record, temperatures: [Reading]) -> List<Day> {
   days
 }
 
+// The portions after all of these hours.
+pub fn latest(totals: [Total]) -> F64 { totals.last()?.portions else 0.0 }
+
 // The terms of the claims above.
 
-spec fn are_the_days(days: [Day], record: Record, temperatures: [Reading]) -> Bool {
-  first = record.first.floor_div(24)
-  days.size == record.last.floor_div(24) - first + 1
-    and every i, day in days { is_day(day, first + i, record, temperatures) }
+pub spec fn is_in_order(totals: [Total], first: Int, last: Int) -> Bool {
+  (every total in totals { first <= total.hour <= last })
+    and every i in 1..totals.size { totals[i - 1].hour < totals[i].hour }
 }
 
-// Each of the day's 24 hours is before the record, after it, given a temperature or missing.
-spec fn is_day(day: Day, number: Int, record: Record, temperatures: [Reading]) -> Bool {
-  too_early = max(record.first - number * 24, 0)
-  too_late = max(number * 24 + 23 - record.last, 0)
-  used = temperatures.count(reading => reading.hour.floor_div(24) == number)
+pub spec fn never_falls(totals: [Total]) -> Bool {
+  every i, total in totals {
+    total.portions >= 0.0 and every j in 0..i { totals[j].portions <= total.portions }
+  }
+}
+
+pub spec fn are_the_days(days: [Day], first: Int, last: Int, totals: [Total]) -> Bool {
+  days.size == last.floor_div(24) - first.floor_div(24) + 1
+    and every i, day in days { is_day(day, first.floor_div(24) + i, first, last, totals) }
+}
+
+// Each of the day's 24 hours is before `first`, after `last`, given a total or missing.
+spec fn is_day(day: Day, number: Int, first: Int, last: Int, totals: [Total]) -> Bool {
+  too_early = max(first - number * 24, 0)
+  too_late = max(number * 24 + 23 - last, 0)
+  used = totals.count(total => total.hour.floor_div(24) == number)
   day.date.day_number() == number and too_early + too_late + used + day.missing_hours == 24
 }

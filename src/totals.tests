@@ -53,3 +53,7 @@ test "the days agree with a plain version" (first: i8, spells: List<Spell>) {
 
   expect chill.refused.sum(gap => gap.hours) == chill.days.sum(day => day.missing_hours)
 }
+
+test "each hour's total includes that hour's temperature" {
+  expect by_hour(cold(100, 40)).first_where(total => total.portions > 0.0)?.hour == 128
+}
