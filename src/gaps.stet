@@ -138,6 +138,38 @@ fn interpolate(from: Celsius, to: Celsius, step: Int, steps: Int) -> Celsius {
   Degrees.units(from.units + (to.units - from.units) * step / steps)
 }
 
+// Returns the hours from `first` to `last`, with nothing more filled than already was. A filled gap
+// that reaches into them is listed whole, and each run of them with no temperature is refused.
+pub fn Series.within(self, first: HourNumber, last: HourNumber) -> Series {
+  from = @temperatures.partition_point(used => used.hour < first)
+  to = @temperatures.partition_point(used => used.hour <= last)
+  from_gap = @filled.partition_point(gap => gap.first.number() + gap.temperatures.size <= first)
+  to_gap = @filled.partition_point(gap => gap.first.number() <= last)
+
+  Series {
+    temperatures: @temperatures[from..to],
+    filled: @filled[from_gap..to_gap],
+    refused: missing_runs(@temperatures[from..to], first, last),
+  }
+}
+
+fn missing_runs(temperatures: [Reading], first: HourNumber, last: HourNumber) -> List<RefusedGap> {
+  var runs = List<RefusedGap>(), next = Int(first)
+  for used in temperatures {
+    if next < used.hour {
+      runs.push(RefusedGap { first: Hour.from_number(next), hours: used.hour - next })
+    }
+
+    next = used.hour + 1
+  }
+
+  if next <= last {
+    runs.push(RefusedGap { first: Hour.from_number(next), hours: last + 1 - next })
+  }
+
+  runs
+}
+
 // The terms of the claims above. They say 6 themselves, so that they check `longest_filled_gap`.
 
 spec fn hours_between(before: Reading, after: Reading) -> Int { after.hour - before.hour - 1 }
