@@ -1,9 +1,11 @@
 // Accumulates winter chill for the blocks of an orchard, from their weather stations' hourly files.
 
 import time
-import ./src/blocks { Block, Outcome }
+import ./src/blocks { Block, HistoryOutcome, Outcome }
 import ./src/hours
 import ./src/listings { Mixup, check_separate, lists, look_up_orchard }
+import ./src/requests { BadRequest, check_seasons }
+import ./src/seasons { Season }
 
 // The result for one block.
 pub data Report { block: Text, outcome: Outcome }
@@ -71,6 +73,30 @@ export fn accumulate(orchard: [Block], utc_offset_minutes: time.Offset) waits ->
     }
 
     reports.push(Report { block: block.name, outcome: blocks.count(found[i], utc_offset_minutes) })
+  }
+
+  reports
+}
+
+// The result for one block, by season.
+pub data HistoryReport { block: Text, outcome: HistoryOutcome }
+
+// Reads each block's files as `accumulate` does, and counts each season from zero. Seasons may
+// overlap, repeat and come in any order. The reports follow the order of the blocks and seasons.
+export fn accumulate_by_season(
+  orchard: [Block],
+  utc_offset_minutes: time.Offset,
+  seasons: [Season],
+) waits -> List<HistoryReport> fails BadRequest | Mixup | NoAnswer {
+  check_seasons(seasons)
+
+  found = look_up_orchard(orchard)
+  check_separate(found)
+
+  var reports = List<HistoryReport>()
+  for i, block in orchard {
+    outcome = blocks.count_by_season(found[i], utc_offset_minutes, seasons)
+    reports.push(HistoryReport { block: block.name, outcome })
   }
 
   reports

@@ -7,6 +7,7 @@ import time
 import ./gaps { Record }
 import ./hours { Hour }
 import ./merge { Conflict, Entry }
+import ./seasons { History, Season }
 import ./station { Fault }
 import ./totals { Chill }
 
@@ -65,6 +66,18 @@ pub fn count(block: Listing, utc_offset_minutes: time.Offset) -> Outcome fails N
 
   record = read_record(block, utc_offset_minutes) catch Problem(problem) { return :failed(problem) }
   :counted(totals.accumulate(record))
+}
+
+// A block gets its seasons only if all of its files could be used, even those outside every season.
+pub type HistoryOutcome = counted(History) | failed(Problem)
+
+pub fn count_by_season(
+  block: Listing,
+  utc_offset_minutes: time.Offset,
+  asked: [Season],
+) -> HistoryOutcome fails NoAnswer {
+  record = read_record(block, utc_offset_minutes) catch Problem(problem) { return :failed(problem) }
+  :counted(seasons.accumulate(record, asked))
 }
 
 fn read_record(block: Listing, utc_offset_minutes: time.Offset) -> Record fails Problem | NoAnswer {

@@ -19,7 +19,7 @@ pub data Day {
 
 // A block's chill. Each list is in order of time.
 pub data Chill {
-  // Every day from that of the block's first row to that of its last.
+  // Every day from that of the block's first row to that of its last, or every day of a season.
   days: List<Day>,
   filled: List<FilledGap>,
   refused: List<RefusedGap>,

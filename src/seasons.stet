@@ -1,0 +1,52 @@
+// Counts one block's chill afresh in each season.
+
+import time
+import ./gaps { Record, Series }
+import ./hours { HourNumber }
+import ./totals { Chill }
+
+// From 00:00 on the first date through the 23:00 hour of the last, on the orchard's clock.
+pub data Season { first: time.Date, last: time.Date }
+
+Season is Shown {
+  fn text(self) -> Text { "{@first} to {@last}" }
+}
+
+pub fn Season.days(self) -> Int { @last.day_number() - @first.day_number() + 1 }
+
+fn Season.first_hour(self) -> HourNumber { @first.day_number() * 24 }
+
+fn Season.last_hour(self) -> HourNumber { @last.day_number() * 24 + 23 }
+
+// A block's seasons, in the order that they were asked for.
+pub data History { seasons: List<SeasonReport> }
+
+pub data SeasonReport { season: Season, outcome: SeasonOutcome }
+
+pub type SeasonOutcome =
+  | counted(Chill)
+  // There's no reading in the season, so it has no total, not even one of zero.
+  | no_data
+
+pub fn accumulate(record: Record, seasons: [Season]) -> History {
+  // Gaps are filled first, so that cutting a long one at a season's edge doesn't make it short.
+  series = gaps.fill(record)
+  History {
+    seasons: seasons.map(season => SeasonReport { season, outcome: count(series, season) }),
+  }
+}
+
+fn count(whole: Series, season: Season) -> SeasonOutcome {
+  (first, last) = (season.first_hour(), season.last_hour())
+  series = whole.within(first, last)
+
+  // A filled gap is shorter than a day, so a season that has a temperature has a reading too.
+  if series.temperatures.is_empty() { return :no_data }
+
+  hourly = totals.by_hour(series.temperatures)
+  :counted(Chill {
+    days: totals.by_day(hourly, first, last),
+    filled: series.filled,
+    refused: series.refused,
+  })
+}

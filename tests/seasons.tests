@@ -1,0 +1,195 @@
+// Calls the library by season, on files that are written out hour by hour.
+
+import system { FakeDisk }
+import tasks
+import time
+import /chill { HistoryReport, accumulate, accumulate_by_season }
+import /src/blocks { Block }
+import /src/hours { Hour }
+import /src/listings { Mixup }
+import /src/requests { BadRequest }
+import /src/seasons { History, Season, SeasonReport }
+import /src/totals { Chill }
+
+with Fs, Disk, FileInfo, FileControl = FakeDisk.new()
+
+fn date(text: Str) -> time.Date { time.Date.parse(text) else panic("the date is valid") }
+
+fn season(first: Str, last: Str) -> Season { Season { first: date(first), last: date(last) } }
+
+fn usual() -> Season { season("2026-12-01", "2026-12-03") }
+
+// Returns a row for each hour from `first` through `last`.
+fn rows(first: Str, last: Str, cell: Str = "6.0", zone: Str = "") -> Text {
+  from = hours.parse(first, 0) else panic("the time is valid")
+  to = hours.parse(last, 0) else panic("the time is valid")
+  List.filled_by(to + 1 - from, i => "{Hour.from_number(from + i)}{zone},{cell}\n").join("")
+}
+
+fn long_file() -> Text { rows("2026-11-20 00:00", "2026-12-10 23:00") }
+
+fn write_block(name: Str, text: Str) -> Block {
+  Fs.write_file("{name}.csv", "time,temp_c\n{text}")
+  Block { name, files: ["{name}.csv"] }
+}
+
+fn history(report: HistoryReport) -> History {
+  :counted(counted) = report.outcome else panic("the block should have its seasons")
+  counted
+}
+
+fn history_of(text: Str, seasons: [Season], offset: time.Offset = 0) -> History {
+  history(accumulate_by_season([write_block("hill", text)], offset, seasons)[0])
+}
+
+fn chill(report: SeasonReport) -> Chill {
+  :counted(counted) = report.outcome else panic("the season should have data")
+  counted
+}
+
+fn portions(report: SeasonReport) -> List<Text> {
+  chill(report).days.map(day => day.portions.to_fixed(2))
+}
+
+fn missing(report: SeasonReport) -> List<Int> { chill(report).days.map(day => day.missing_hours) }
+
+fn refused(report: SeasonReport) -> List<Text> {
+  chill(report).refused.map(gap => "{gap.hours} from {gap.first}")
+}
+
+test "a season starts from zero, and the call without seasons doesn't" {
+  report = history_of(long_file(), [usual()]).seasons[0]
+  expect chill(report).days.map(day => "{day.date}") == ["2026-12-01", "2026-12-02", "2026-12-03"]
+  expect portions(report) == ["0.00", "0.98", "1.96"] and missing(report) == [0, 0, 0]
+  expect chill(report).filled == [] and refused(report) == []
+
+  expect accumulate([Block { name: "hill", files: ["hill.csv"] }], 0)[0].outcome is :counted(whole)
+    and whole.days.any(day => "{day.date} {day.portions.to_fixed(2)}" == "2026-12-03 10.75")
+}
+
+test "seasons may overlap and come in any order" {
+  asked = [season("2026-12-02", "2026-12-04"), usual(), season("2026-12-01", "2026-12-01")]
+  hill = history_of(long_file(), asked)
+  expect hill.seasons.map(report => report.season) == asked
+  expect portions(hill.seasons[0]) == ["0.00", "0.98", "1.96"]
+  expect hill.seasons[1] == history_of(long_file(), [usual()]).seasons[0]
+  expect portions(hill.seasons[2]) == ["0.00"]
+}
+
+test "a filled gap across a season's start is listed whole, and counts from the start" {
+  text = "2026-11-30 21:00,1.0\n" + rows("2026-12-01 03:00", "2026-12-03 23:00", "7.0")
+  report = history_of(text, [usual()]).seasons[0]
+  expect chill(report).filled.map(gap => "{gap.first} {gap.before} {gap.after}")
+    == ["2026-11-30 22:00 1.000 7.000"]
+  expect chill(report).filled[0].temperatures == [2, 3, 4, 5, 6]
+  expect portions(report) == ["0.00", "1.01", "2.00"]
+  expect missing(report) == [0, 0, 0] and refused(report) == []
+
+  measured = "2026-12-01 00:00,4\n2026-12-01 01:00,5\n2026-12-01 02:00,6\n"
+    + rows("2026-12-01 03:00", "2026-12-03 23:00", "7.0")
+  expect chill(report).days == chill(history_of(measured, [usual()]).seasons[0]).days
+}
+
+test "a long gap across a season's edge is refused, by its hours inside" {
+  text = rows("2026-11-20 00:00", "2026-11-30 19:00")
+    + rows("2026-12-01 03:00", "2026-12-03 21:00")
+    + rows("2026-12-04 05:00", "2026-12-10 23:00")
+  report = history_of(text, [usual()]).seasons[0]
+  expect chill(report).filled == []
+  expect refused(report) == ["3 from 2026-12-01 00:00", "2 from 2026-12-03 22:00"]
+  expect portions(report) == ["0.00", "0.98", "1.96"] and missing(report) == [3, 0, 2]
+}
+
+test "hours before the first row and after the last are refused, along with blank rows" {
+  text =
+    rows("2026-12-02 00:00", "2026-12-02 04:00", "") + rows("2026-12-02 05:00", "2026-12-04 20:00")
+  report = history_of(text, [season("2026-12-01", "2026-12-05")]).seasons[0]
+  expect refused(report) == ["29 from 2026-12-01 00:00", "27 from 2026-12-04 21:00"]
+  expect portions(report) == ["0.00", "0.00", "0.98", "1.96", "1.96"]
+  expect missing(report) == [24, 5, 0, 3, 24]
+}
+
+test "each winter is counted apart, and a bad line outside them all fails its own block" {
+  text = rows("2023-12-01 00:00", "2023-12-03 23:00")
+    + rows("2024-12-01 00:00", "2024-12-03 23:00", "20.0")
+    + rows("2025-12-01 00:00", "2025-12-02 23:00")
+  spoiled = long_file().replace("2026-11-20 00:00,6.0", "2026-11-20 00:00,warm")
+  asked = [2023, 2024, 2025, 2026].map(year => season("{year}-12-01", "{year}-12-03"))
+  reports =
+    accumulate_by_season([write_block("hill", text), write_block("river", spoiled)], 0, asked)
+  expect reports.map(report => report.block) == ["hill", "river"]
+
+  hill = history(reports[0])
+  expect hill.seasons[..3].map(report => portions(report)[2]) == ["1.96", "0.00", "0.98"]
+  expect hill.seasons[3].outcome == :no_data
+  expect reports[1].outcome is :failed(problem)
+    and "{problem}" == "river.csv:2: \"warm\" isn't a temperature from -90 to 60 °C"
+}
+
+test "a season is on the orchard's clock" {
+  text = rows("2026-12-01 00:00", "2026-12-03 23:00", zone: "Z")
+  report = history_of(text, [usual()], -480).seasons[0]
+  expect portions(report) == ["0.00", "0.98", "1.96"] and missing(report) == [0, 0, 8]
+  expect refused(report) == ["8 from 2026-12-03 16:00"]
+}
+
+test "neither blank rows nor readings just outside a season are data" {
+  blank = rows("2026-12-01 00:00", "2026-12-03 23:00", "NA")
+  text = each(blank, "2026-11-30 23:00,6\n2026-12-04 00:00,6\n")
+  expect history_of(text, [usual()]).seasons[0].outcome == :no_data
+}
+
+test "the calendar's first and last days can be seasons" {
+  asked = [season("0000-01-01", "0000-01-01"), season("9999-12-31", "9999-12-31")]
+  expect history_of("0000-01-01 00:00,6\n9999-12-31 23:00,6\n", asked).seasons.map(refused)
+    == [["23 from 0000-01-01 01:00"], ["23 from 9999-12-31 00:00"]]
+}
+
+test "what fails a block without seasons fails it with them" {
+  hill = write_block("hill", each("", long_file() + "2026-11-20 00:00,7\n", "1999-01-01,\"\n"))
+  orchard = [each(hill, Block { ..hill, files: ["lost.csv"] })]
+  :failed(problem) = accumulate(orchard, 0)[0].outcome else panic("the block should have failed")
+  expect accumulate_by_season(orchard, 0, [usual()])[0].outcome == :failed(problem)
+}
+
+test "two blocks can't have one name or one file" {
+  hill = write_block("hill", long_file())
+  river = Block { name: "river", files: [each("hill.csv", "./hill.csv")] }
+  expect accumulate_by_season([hill, hill], 0, [usual()]) fails Mixup.repeated_name("hill")
+  expect accumulate_by_season([hill, river], 0, [usual()]) fails Mixup.shared_file(
+    _,
+    "hill",
+    "river",
+  )
+}
+
+test "a call that's out of time gives no reports" {
+  expect tasks.within(0s, () => history_of(long_file(), [usual()])) fails NoAnswer {}
+}
+
+fn expect_refused(orchard: [Block], seasons: [Season], words: Str) {
+  expect accumulate_by_season(orchard, 0, seasons) fails BadRequest(bad) and "{bad}" == words
+  expect FileInfo.stat.calls.is_empty() and Disk.open.calls.is_empty()
+}
+
+test "a mistake in the seasons fails the call, before any file is touched" {
+  orchard = [write_block("hill", long_file())]
+  expect_refused(orchard, [], "there are no seasons")
+
+  first = each("2026-12-02", "2026-12-03")
+  expect_refused(
+    orchard,
+    [usual(), season(first, "2026-12-01")],
+    "the season {first} to 2026-12-01 ends before it starts",
+  )
+  expect_refused(
+    orchard,
+    [season("2027-09-01", "2028-09-01"), usual()],
+    "the season 2027-09-01 to 2028-09-01 has 367 days, and the most is 366",
+  )
+}
+
+test "a season may have 366 days" {
+  hill = history_of("2028-02-29 12:00,6\n", [season("2027-09-01", "2028-08-31")])
+  expect chill(hill.seasons[0]).days.size == 366
+}
