@@ -1,10 +1,10 @@
 // Accumulates winter chill for the blocks of an orchard, from their weather stations' hourly files.
 
 import time
-import ./src/blocks { Block, HistoryOutcome, Outcome }
+import ./src/blocks { Block, HistoryOutcome, Outcome, Planting }
 import ./src/hours
 import ./src/listings { Mixup, check_separate, lists, look_up_orchard }
-import ./src/requests { BadRequest, check_seasons }
+import ./src/requests { BadRequest, check_seasons, check_varieties }
 import ./src/seasons { Season }
 
 // The result for one block.
@@ -81,22 +81,24 @@ export fn accumulate(orchard: [Block], utc_offset_minutes: time.Offset) waits ->
 // The result for one block, by season.
 pub data HistoryReport { block: Text, outcome: HistoryOutcome }
 
-// Reads each block's files as `accumulate` does, and counts each season from zero. Seasons may
-// overlap, repeat and come in any order. The reports follow the order of the blocks and seasons.
+// Reads each block's files as `accumulate` does, counts each season from zero, and says whether
+// each of the block's varieties had enough chill in it. Seasons may overlap, repeat and come in any
+// order. The reports follow the order of the blocks, seasons and varieties.
 export fn accumulate_by_season(
-  orchard: [Block],
+  orchard: [Planting],
   utc_offset_minutes: time.Offset,
   seasons: [Season],
 ) waits -> List<HistoryReport> fails BadRequest | Mixup | NoAnswer {
   check_seasons(seasons)
+  for planting in orchard { check_varieties(planting) }
 
-  found = look_up_orchard(orchard)
+  found = look_up_orchard(orchard.map(planting => planting.block))
   check_separate(found)
 
   var reports = List<HistoryReport>()
-  for i, block in orchard {
-    outcome = blocks.count_by_season(found[i], utc_offset_minutes, seasons)
-    reports.push(HistoryReport { block: block.name, outcome })
+  for i, planting in orchard {
+    outcome = blocks.count_by_season(found[i], utc_offset_minutes, seasons, planting.varieties)
+    reports.push(HistoryReport { block: planting.block.name, outcome })
   }
 
   reports

@@ -10,9 +10,13 @@ import ./merge { Conflict, Entry }
 import ./seasons { History, Season }
 import ./station { Fault }
 import ./totals { Chill }
+import ./varieties { Variety }
 
 // An orchard block, and the paths of its station's files, in any order.
 pub data Block { name: Text, files: List<Text> }
+
+// A block, and the varieties to judge by its chill, of which there may be none.
+pub data Planting { block: Block, varieties: List<Variety> }
 
 // A block's name, and what was found at each of its paths.
 pub data Listing { name: Text, files: List<File> }
@@ -75,9 +79,10 @@ pub fn count_by_season(
   block: Listing,
   utc_offset_minutes: time.Offset,
   asked: [Season],
+  varieties: [Variety],
 ) -> HistoryOutcome fails NoAnswer {
   record = read_record(block, utc_offset_minutes) catch Problem(problem) { return :failed(problem) }
-  :counted(seasons.accumulate(record, asked))
+  :counted(seasons.accumulate(record, asked, varieties))
 }
 
 fn read_record(block: Listing, utc_offset_minutes: time.Offset) -> Record fails Problem | NoAnswer {

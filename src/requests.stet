@@ -1,11 +1,18 @@
 // Checks what a call by season asks for, before any file is touched.
 
+import ./blocks { Planting }
 import ./seasons { Season }
 
 const most_days = 366
 
 // A mistake in what was asked for.
-pub type BadRequest = no_seasons | ends_before_start(Season) | too_long(Season)
+pub type BadRequest =
+  | no_seasons
+  | ends_before_start(Season)
+  | too_long(Season)
+  // The requirement isn't a finite number above zero.
+  | bad_requirement(block: Text, variety: Text)
+  | repeated_variety(block: Text, variety: Text)
 
 BadRequest is Shown {
   fn text(self) -> Text {
@@ -14,6 +21,9 @@ BadRequest is Shown {
       :ends_before_start(season) => "the season {season} ends before it starts"
       :too_long(season) =>
         "the season {season} has {season.days()} days, and the most is {most_days}"
+      :bad_requirement(block, variety) =>
+        "the requirement of {variety} in {block} isn't a finite number above zero"
+      :repeated_variety(block, variety) => "{block} lists {variety} twice"
     }
   }
 }
@@ -24,5 +34,16 @@ pub fn check_seasons(seasons: [Season]) fails BadRequest {
   for season in seasons {
     if season.days() < 1 { fail :ends_before_start(season) }
     if season.days() > most_days { fail :too_long(season) }
+  }
+}
+
+pub fn check_varieties(planting: Planting) fails BadRequest {
+  var names = Set<Text>()
+  for variety in planting.varieties {
+    if not (variety.requirement.is_finite() and variety.requirement > 0.0) {
+      fail :bad_requirement(planting.block.name, variety.name)
+    }
+
+    if not names.add(variety.name) { fail :repeated_variety(planting.block.name, variety.name) }
   }
 }

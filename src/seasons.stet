@@ -4,6 +4,7 @@ import time
 import ./gaps { Record, Series }
 import ./hours { HourNumber }
 import ./totals { Chill }
+import ./varieties { Variety, Verdict, judge }
 
 // From 00:00 on the first date through the 23:00 hour of the last, on the orchard's clock.
 pub data Season { first: time.Date, last: time.Date }
@@ -24,19 +25,24 @@ pub data History { seasons: List<SeasonReport> }
 pub data SeasonReport { season: Season, outcome: SeasonOutcome }
 
 pub type SeasonOutcome =
-  | counted(Chill)
+  | counted(chill: Chill, varieties: List<VarietyReport>)
   // There's no reading in the season, so it has no total, not even one of zero.
   | no_data
 
-pub fn accumulate(record: Record, seasons: [Season]) -> History {
+pub data VarietyReport { variety: Text, verdict: Verdict }
+
+pub fn accumulate(record: Record, seasons: [Season], varieties: [Variety]) -> History {
   // Gaps are filled first, so that cutting a long one at a season's edge doesn't make it short.
   series = gaps.fill(record)
   History {
-    seasons: seasons.map(season => SeasonReport { season, outcome: count(series, season) }),
+    seasons: seasons.map(season => SeasonReport {
+      season,
+      outcome: count(series, season, varieties),
+    }),
   }
 }
 
-fn count(whole: Series, season: Season) -> SeasonOutcome {
+fn count(whole: Series, season: Season, varieties: [Variety]) -> SeasonOutcome {
   (first, last) = (season.first_hour(), season.last_hour())
   series = whole.within(first, last)
 
@@ -44,9 +50,14 @@ fn count(whole: Series, season: Season) -> SeasonOutcome {
   if series.temperatures.is_empty() { return :no_data }
 
   hourly = totals.by_hour(series.temperatures)
-  :counted(Chill {
+  chill = Chill {
     days: totals.by_day(hourly, first, last),
     filled: series.filled,
     refused: series.refused,
-  })
+  }
+
+  :counted(chill, varieties.map(variety => VarietyReport {
+    variety: variety.name,
+    verdict: judge(variety.requirement, hourly, first, last),
+  }))
 }

@@ -4,12 +4,13 @@ import system { FakeDisk }
 import tasks
 import time
 import /chill { HistoryReport, accumulate, accumulate_by_season }
-import /src/blocks { Block }
+import /src/blocks { Block, Planting }
 import /src/hours { Hour }
 import /src/listings { Mixup }
 import /src/requests { BadRequest }
 import /src/seasons { History, Season, SeasonReport }
 import /src/totals { Chill }
+import /src/varieties { Variety }
 
 with Fs, Disk, FileInfo, FileControl = FakeDisk.new()
 
@@ -28,9 +29,13 @@ fn rows(first: Str, last: Str, cell: Str = "6.0", zone: Str = "") -> Text {
 
 fn long_file() -> Text { rows("2026-11-20 00:00", "2026-12-10 23:00") }
 
-fn write_block(name: Str, text: Str) -> Block {
+const early = Variety { name: "Early", requirement: 0.9 }
+const mid = Variety { name: "Mid", requirement: 1.5 }
+const late = Variety { name: "Late", requirement: 2.5 }
+
+fn write_block(name: Str, text: Str, varieties: [Variety] = []) -> Planting {
   Fs.write_file("{name}.csv", "time,temp_c\n{text}")
-  Block { name, files: ["{name}.csv"] }
+  Planting { block: Block { name, files: ["{name}.csv"] }, varieties }
 }
 
 fn history(report: HistoryReport) -> History {
@@ -38,12 +43,17 @@ fn history(report: HistoryReport) -> History {
   counted
 }
 
-fn history_of(text: Str, seasons: [Season], offset: time.Offset = 0) -> History {
-  history(accumulate_by_season([write_block("hill", text)], offset, seasons)[0])
+fn history_of(
+  text: Str,
+  seasons: [Season],
+  varieties: [Variety] = [],
+  offset: time.Offset = 0,
+) -> History {
+  history(accumulate_by_season([write_block("hill", text, varieties)], offset, seasons)[0])
 }
 
 fn chill(report: SeasonReport) -> Chill {
-  :counted(counted) = report.outcome else panic("the season should have data")
+  :counted(counted, _) = report.outcome else panic("the season should have data")
   counted
 }
 
@@ -57,11 +67,31 @@ fn refused(report: SeasonReport) -> List<Text> {
   chill(report).refused.map(gap => "{gap.hours} from {gap.first}")
 }
 
+fn verdicts(report: SeasonReport) -> List<Text> {
+  :counted(_, varieties) = report.outcome else panic("the season should have data")
+  varieties.map(
+    judged => judged.variety + match judged.verdict {
+      :met(hour, before) => " met at {hour}, {before} missing"
+      :short(needed) => " short by {needed.to_fixed(2)}"
+      :unsure(needed, unknown) => " unsure by {needed.to_fixed(2)}, {unknown} missing"
+    }
+  )
+}
+
 test "a season starts from zero, and the call without seasons doesn't" {
-  report = history_of(long_file(), [usual()]).seasons[0]
+  report = history_of(long_file(), [usual()], [early, mid, late]).seasons[0]
   expect chill(report).days.map(day => "{day.date}") == ["2026-12-01", "2026-12-02", "2026-12-03"]
   expect portions(report) == ["0.00", "0.98", "1.96"] and missing(report) == [0, 0, 0]
   expect chill(report).filled == [] and refused(report) == []
+  expect verdicts(report) == [
+    "Early met at 2026-12-02 04:00, 0 missing",
+    "Mid met at 2026-12-03 08:00, 0 missing",
+    "Late short by 0.54",
+  ]
+
+  exact = Variety { name: "Exact", requirement: chill(report).days[2].portions }
+  expect verdicts(history_of(long_file(), [usual()], [exact]).seasons[0])
+    == ["Exact met at 2026-12-03 08:00, 0 missing"]
 
   expect accumulate([Block { name: "hill", files: ["hill.csv"] }], 0)[0].outcome is :counted(whole)
     and whole.days.any(day => "{day.date} {day.portions.to_fixed(2)}" == "2026-12-03 10.75")
@@ -69,11 +99,16 @@ test "a season starts from zero, and the call without seasons doesn't" {
 
 test "seasons may overlap and come in any order" {
   asked = [season("2026-12-02", "2026-12-04"), usual(), season("2026-12-01", "2026-12-01")]
-  hill = history_of(long_file(), asked)
+  hill = history_of(long_file(), asked, [mid])
   expect hill.seasons.map(report => report.season) == asked
   expect portions(hill.seasons[0]) == ["0.00", "0.98", "1.96"]
-  expect hill.seasons[1] == history_of(long_file(), [usual()]).seasons[0]
+  expect hill.seasons[1] == history_of(long_file(), [usual()], [mid]).seasons[0]
   expect portions(hill.seasons[2]) == ["0.00"]
+  expect hill.seasons.flat_map(verdicts) == [
+    "Mid met at 2026-12-04 08:00, 0 missing",
+    "Mid met at 2026-12-03 08:00, 0 missing",
+    "Mid short by 1.50",
+  ]
 }
 
 test "a filled gap across a season's start is listed whole, and counts from the start" {
@@ -94,19 +129,22 @@ test "a long gap across a season's edge is refused, by its hours inside" {
   text = rows("2026-11-20 00:00", "2026-11-30 19:00")
     + rows("2026-12-01 03:00", "2026-12-03 21:00")
     + rows("2026-12-04 05:00", "2026-12-10 23:00")
-  report = history_of(text, [usual()]).seasons[0]
+  report = history_of(text, [usual()], [mid, late]).seasons[0]
   expect chill(report).filled == []
   expect refused(report) == ["3 from 2026-12-01 00:00", "2 from 2026-12-03 22:00"]
   expect portions(report) == ["0.00", "0.98", "1.96"] and missing(report) == [3, 0, 2]
+  expect verdicts(report)
+    == ["Mid met at 2026-12-03 11:00, 3 missing", "Late unsure by 0.54, 5 missing"]
 }
 
 test "hours before the first row and after the last are refused, along with blank rows" {
   text =
     rows("2026-12-02 00:00", "2026-12-02 04:00", "") + rows("2026-12-02 05:00", "2026-12-04 20:00")
-  report = history_of(text, [season("2026-12-01", "2026-12-05")]).seasons[0]
+  report = history_of(text, [season("2026-12-01", "2026-12-05")], [mid]).seasons[0]
   expect refused(report) == ["29 from 2026-12-01 00:00", "27 from 2026-12-04 21:00"]
   expect portions(report) == ["0.00", "0.00", "0.98", "1.96", "1.96"]
   expect missing(report) == [24, 5, 0, 3, 24]
+  expect verdicts(report) == ["Mid met at 2026-12-04 13:00, 29 missing"]
 }
 
 test "each winter is counted apart, and a bad line outside them all fails its own block" {
@@ -115,12 +153,20 @@ test "each winter is counted apart, and a bad line outside them all fails its ow
     + rows("2025-12-01 00:00", "2025-12-02 23:00")
   spoiled = long_file().replace("2026-11-20 00:00,6.0", "2026-11-20 00:00,warm")
   asked = [2023, 2024, 2025, 2026].map(year => season("{year}-12-01", "{year}-12-03"))
-  reports =
-    accumulate_by_season([write_block("hill", text), write_block("river", spoiled)], 0, asked)
+  reports = accumulate_by_season(
+    [write_block("hill", text, [mid]), write_block("river", spoiled)],
+    0,
+    asked,
+  )
   expect reports.map(report => report.block) == ["hill", "river"]
 
   hill = history(reports[0])
   expect hill.seasons[..3].map(report => portions(report)[2]) == ["1.96", "0.00", "0.98"]
+  expect hill.seasons[..3].flat_map(verdicts) == [
+    "Mid met at 2023-12-03 08:00, 0 missing",
+    "Mid short by 1.50",
+    "Mid unsure by 0.52, 24 missing",
+  ]
   expect hill.seasons[3].outcome == :no_data
   expect reports[1].outcome is :failed(problem)
     and "{problem}" == "river.csv:2: \"warm\" isn't a temperature from -90 to 60 °C"
@@ -128,9 +174,9 @@ test "each winter is counted apart, and a bad line outside them all fails its ow
 
 test "a season is on the orchard's clock" {
   text = rows("2026-12-01 00:00", "2026-12-03 23:00", zone: "Z")
-  report = history_of(text, [usual()], -480).seasons[0]
+  report = history_of(text, [usual()], offset: -480).seasons[0]
   expect portions(report) == ["0.00", "0.98", "1.96"] and missing(report) == [0, 0, 8]
-  expect refused(report) == ["8 from 2026-12-03 16:00"]
+  expect refused(report) == ["8 from 2026-12-03 16:00"] and verdicts(report) == []
 }
 
 test "neither blank rows nor readings just outside a season are data" {
@@ -147,14 +193,16 @@ test "the calendar's first and last days can be seasons" {
 
 test "what fails a block without seasons fails it with them" {
   hill = write_block("hill", each("", long_file() + "2026-11-20 00:00,7\n", "1999-01-01,\"\n"))
-  orchard = [each(hill, Block { ..hill, files: ["lost.csv"] })]
-  :failed(problem) = accumulate(orchard, 0)[0].outcome else panic("the block should have failed")
-  expect accumulate_by_season(orchard, 0, [usual()])[0].outcome == :failed(problem)
+  block = each(hill.block, Block { name: "hill", files: ["lost.csv"] })
+  :failed(problem) = accumulate([block], 0)[0].outcome else panic("the block should have failed")
+  expect accumulate_by_season([Planting { block, varieties: [mid] }], 0, [usual()])[0].outcome
+    == :failed(problem)
 }
 
 test "two blocks can't have one name or one file" {
   hill = write_block("hill", long_file())
-  river = Block { name: "river", files: [each("hill.csv", "./hill.csv")] }
+  block = Block { name: "river", files: [each("hill.csv", "./hill.csv")] }
+  river = Planting { block, varieties: [] }
   expect accumulate_by_season([hill, hill], 0, [usual()]) fails Mixup.repeated_name("hill")
   expect accumulate_by_season([hill, river], 0, [usual()]) fails Mixup.shared_file(
     _,
@@ -167,7 +215,7 @@ test "a call that's out of time gives no reports" {
   expect tasks.within(0s, () => history_of(long_file(), [usual()])) fails NoAnswer {}
 }
 
-fn expect_refused(orchard: [Block], seasons: [Season], words: Str) {
+fn expect_refused(orchard: [Planting], seasons: [Season], words: Str) {
   expect accumulate_by_season(orchard, 0, seasons) fails BadRequest(bad) and "{bad}" == words
   expect FileInfo.stat.calls.is_empty() and Disk.open.calls.is_empty()
 }
@@ -192,4 +240,35 @@ test "a mistake in the seasons fails the call, before any file is touched" {
 test "a season may have 366 days" {
   hill = history_of("2028-02-29 12:00,6\n", [season("2027-09-01", "2028-08-31")])
   expect chill(hill.seasons[0]).days.size == 366
+}
+
+test "a mistake in any block's varieties fails the call, before any file is touched" {
+  river = write_block("river", long_file(), [mid])
+  requirement = each(0.0, -0.0, -1.0, F64.infinity(), -F64.infinity(), 0.0 / 0.0)
+  expect_refused(
+    [river, write_block("hill", "", [early, Variety { ..mid, requirement }])],
+    [usual()],
+    "the requirement of Mid in hill isn't a finite number above zero",
+  )
+
+  again = each(mid, Variety { ..late, name: "Mid" })
+  expect_refused(
+    [river, write_block("hill", "", [mid, early, again])],
+    [usual()],
+    "hill lists Mid twice",
+  )
+}
+
+test "two blocks may list one variety, and each judges it by its own chill" {
+  warm = rows("2026-12-01 00:00", "2026-12-03 23:00", "20.0")
+  orchard = [write_block("hill", long_file(), [mid]), write_block("river", warm, [late, mid])]
+  expect accumulate_by_season(orchard, 0, [usual()])
+      .map(report => verdicts(history(report).seasons[0]))
+    == [["Mid met at 2026-12-03 08:00, 0 missing"], ["Late short by 2.50", "Mid short by 1.50"]]
+}
+
+test "a filled hour can meet a requirement, and isn't missing" {
+  text = rows("2026-12-01 00:00", "2026-12-02 01:00") + rows("2026-12-02 08:00", "2026-12-03 23:00")
+  expect verdicts(history_of(text, [usual()], [early, late]).seasons[0])
+    == ["Early met at 2026-12-02 04:00, 0 missing", "Late short by 0.54"]
 }
