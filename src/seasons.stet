@@ -19,8 +19,8 @@ fn Season.first_hour(self) -> HourNumber { @first.day_number() * 24 }
 
 fn Season.last_hour(self) -> HourNumber { @last.day_number() * 24 + 23 }
 
-// A block's seasons, in the order that they were asked for.
-pub data History { seasons: List<SeasonReport> }
+// A block's seasons, and a tally for each of its varieties, in the order that they were asked for.
+pub data History { seasons: List<SeasonReport>, tallies: List<Tally> }
 
 pub data SeasonReport { season: Season, outcome: SeasonOutcome }
 
@@ -31,14 +31,17 @@ pub type SeasonOutcome =
 
 pub data VarietyReport { variety: Text, verdict: Verdict }
 
+// How many of the seasons gave a variety each verdict, or none. One that's repeated counts again.
+pub data Tally { variety: Text, met: Int, short: Int, unsure: Int, no_data: Int }
+
 pub fn accumulate(record: Record, seasons: [Season], varieties: [Variety]) -> History {
   // Gaps are filled first, so that cutting a long one at a season's edge doesn't make it short.
   series = gaps.fill(record)
+  reports =
+    seasons.map(season => SeasonReport { season, outcome: count(series, season, varieties) })
   History {
-    seasons: seasons.map(season => SeasonReport {
-      season,
-      outcome: count(series, season, varieties),
-    }),
+    seasons: reports,
+    tallies: List.filled_by(varieties.size, i => tally(reports, i, varieties[i].name)),
   }
 }
 
@@ -60,4 +63,21 @@ fn count(whole: Series, season: Season, varieties: [Variety]) -> SeasonOutcome {
     variety: variety.name,
     verdict: judge(variety.requirement, hourly, first, last),
   }))
+}
+
+// Counts the verdicts of the variety that's at `position` in the block's list.
+fn tally(reports: [SeasonReport], position: Size, variety: Str) -> Tally {
+  var counts = Tally { variety, met: 0, short: 0, unsure: 0, no_data: 0 }
+  for report in reports {
+    match report.outcome {
+      :no_data => counts.no_data += 1
+      :counted(_, judged) => match judged[position].verdict {
+        :met(_, _) => counts.met += 1
+        :short(_) => counts.short += 1
+        :unsure(_, _) => counts.unsure += 1
+      }
+    }
+  }
+
+  counts
 }

@@ -8,7 +8,7 @@ import /src/blocks { Block, Planting }
 import /src/hours { Hour }
 import /src/listings { Mixup }
 import /src/requests { BadRequest }
-import /src/seasons { History, Season, SeasonReport }
+import /src/seasons { History, Season, SeasonReport, Tally }
 import /src/totals { Chill }
 import /src/varieties { Variety }
 
@@ -109,6 +109,7 @@ test "seasons may overlap and come in any order" {
     "Mid met at 2026-12-03 08:00, 0 missing",
     "Mid short by 1.50",
   ]
+  expect hill.tallies == [Tally { variety: "Mid", met: 2, short: 1, unsure: 0, no_data: 0 }]
 }
 
 test "a filled gap across a season's start is listed whole, and counts from the start" {
@@ -168,6 +169,7 @@ test "each winter is counted apart, and a bad line outside them all fails its ow
     "Mid unsure by 0.52, 24 missing",
   ]
   expect hill.seasons[3].outcome == :no_data
+  expect hill.tallies == [Tally { variety: "Mid", met: 1, short: 1, unsure: 1, no_data: 1 }]
   expect reports[1].outcome is :failed(problem)
     and "{problem}" == "river.csv:2: \"warm\" isn't a temperature from -90 to 60 °C"
 }
@@ -271,4 +273,12 @@ test "a filled hour can meet a requirement, and isn't missing" {
   text = rows("2026-12-01 00:00", "2026-12-02 01:00") + rows("2026-12-02 08:00", "2026-12-03 23:00")
   expect verdicts(history_of(text, [usual()], [early, late]).seasons[0])
     == ["Early met at 2026-12-02 04:00, 0 missing", "Late short by 0.54"]
+}
+
+test "each variety has a tally of its own, in which a repeated season counts again" {
+  (unfinished, future) = (season("2026-12-09", "2026-12-11"), season("2027-12-01", "2027-12-03"))
+  expect history_of(long_file(), [usual(), future, usual(), unfinished], [late, early]).tallies == [
+    Tally { variety: "Late", met: 0, short: 2, unsure: 1, no_data: 1 },
+    Tally { variety: "Early", met: 3, short: 0, unsure: 0, no_data: 1 },
+  ]
 }
