@@ -2,12 +2,30 @@
 
 import ./units { Celsius }
 
-// Works out each day the slow way, with a slot for every hour and the equations as they're
-// published.
+// Works out each day the slow way, with a slot for every hour.
 pub fn days(first: Int, slots: [Int?]) -> List<(Int, F64, Int)> {
-  var listed = List<(Int, F64, Int)>(), x = 0.0, total = 0.0, missing = 0
-  for i in 0..slots.size {
-    if temperature(slots, i) is some(units) {
+  days_of(first, List.filled_by(slots.size, i => temperature(slots, i)))
+}
+
+// Returns each day's number, total and missing hours, from each hour's temperature.
+pub fn days_of(first: Int, temperatures: [Int?]) -> List<(Int, F64, Int)> {
+  var listed = List<(Int, F64, Int)>(), missing = 0
+  for i, total in running_totals(temperatures) {
+    if temperatures[i] is none { missing += 1 }
+    if (first + i).floor_mod(24) == 23 or i == temperatures.size - 1 {
+      listed.push(((first + i).floor_div(24), total, missing))
+      missing = 0
+    }
+  }
+
+  listed
+}
+
+// Returns the total after each hour, by the equations as they're published.
+pub fn running_totals(temperatures: [Int?]) -> List<F64> {
+  var totals = List<F64>(), x = 0.0, total = 0.0
+  for known in temperatures {
+    if known is some(units) {
       k = F64(units) / 1000.0 + 273.0
       xs = 139500.0 / 2.567e18 * ((12888.8 - 4153.5) / k).exp()
       x = xs - (xs - x) * (-2.567e18 * (-12888.8 / k).exp()).exp()
@@ -16,16 +34,25 @@ pub fn days(first: Int, slots: [Int?]) -> List<(Int, F64, Int)> {
         (total, x) = (total + x * xi, x * (1.0 - xi))
       }
     } else {
-      (x, missing) = (0.0, missing + 1)
+      x = 0.0
     }
 
-    if (first + i).floor_mod(24) == 23 or i == slots.size - 1 {
-      listed.push(((first + i).floor_div(24), total, missing))
-      missing = 0
-    }
+    totals.push(total)
   }
 
-  listed
+  totals
+}
+
+// Returns where each unbroken run of empty slots starts, and its length.
+pub fn empty_runs(slots: [Int?]) -> List<(Int, Int)> {
+  var runs = List<(Int, Int)>()
+  for i, slot in slots {
+    if slot is not none { continue }
+    if i == 0 or slots[i - 1] is not none { runs.push((i, 0)) }
+    runs[runs.size - 1].1 += 1
+  }
+
+  runs
 }
 
 pub fn temperature(slots: [Int?], at: Size) -> Int? {

@@ -4,11 +4,14 @@
 import random
 import system { FakeDisk }
 import time
-import /chill { accumulate }
-import /src/blocks { Block }
+import /chill { accumulate, accumulate_by_season }
+import /src/blocks { Block, Planting }
+import /src/hours { Hour }
 import /src/plain { Spell }
+import /src/seasons { Season, SeasonOutcome }
 import /src/totals { Chill }
 import /src/units { Degrees }
+import /src/varieties { Variety, Verdict }
 
 with Fs, Disk, FileInfo, FileControl = FakeDisk.new()
 
@@ -56,11 +59,14 @@ fn written_time(hour: Int, offset: time.Offset, edit rng: random.Rng) -> Text {
   time.format(Moment.from_seconds((minutes + shift) * 60))[..16] + suffix
 }
 
-fn expect_agrees(chill: Chill, first: Int, slots: [Int?]) {
-  days = plain.days(first, slots)
+fn expect_same_days(chill: Chill, days: [(Int, F64, Int)]) {
   expect chill.days.map(day => (Int(day.date.day_number()), day.missing_hours))
     == days.map(((number, _, missing)) => (number, missing))
   for i, (_, portions, _) in days { expect chill.days[i].portions.is_near(portions, 1e-6) }
+}
+
+fn expect_agrees(chill: Chill, first: Int, slots: [Int?]) {
+  expect_same_days(chill, plain.days(first, slots))
 
   var filled = List<(Int, Int)>(), refused = List<Int>()
   for i, slot in slots {
@@ -101,6 +107,118 @@ test "each block's report agrees with a plain version of its own weather" (
     match reports[i].outcome {
       :counted(chill) => expect_agrees(chill, weather.first, slots)
       :failed(problem) => expect problem == :no_rows and slots.is_empty()
+    }
+  }
+}
+
+// A season of one to six days, which may start before any weather does or after it has ended.
+data Span { start: u8, length: u8 }
+
+type Spans = List<Span> where 1 <= it.size <= 4
+
+fn Span.season(self) -> Season {
+  first = Int(@start % 14) - 7
+  Season {
+    first: time.Date.from_day_number(first),
+    last: time.Date.from_day_number(first + @length % 6),
+  }
+}
+
+fn expect_season_agrees(
+  outcome: SeasonOutcome,
+  season: Season,
+  varieties: [Variety],
+  first: Int,
+  slots: [Int?],
+) {
+  start = season.first.day_number() * 24
+
+  // The season's place among the slots, which may reach past either end of them.
+  (from, to) = (start - first, season.last.day_number() * 24 + 24 - first)
+  var temperatures = List<Int?>(), has_reading = false
+  for i in from..to {
+    has_row = 0 <= i < slots.size
+    temperatures.push(if has_row { plain.temperature(slots, i) } else { none })
+    if has_row and slots[i] is not none { has_reading = true }
+  }
+
+  expect (outcome is :no_data) == not has_reading
+  :counted(chill, judged) = outcome else return
+
+  expect_same_days(chill, plain.days_of(start, temperatures))
+  expect chill.refused.map(gap => (gap.first.number() - start, gap.hours))
+    == plain.empty_runs(temperatures)
+
+  filled = plain.empty_runs(slots).filter(
+    ((at, size)) => plain.temperature(slots, at) is not none and at < to and at + size > from
+  )
+  expect chill.filled.map(gap => (gap.first.number() - first, Int(gap.temperatures.size))) == filled
+  for gap in chill.filled {
+    at = gap.first.number() - first
+    expect slots[at - 1] == gap.before.units
+      and slots[at + gap.temperatures.size] == gap.after.units
+    for i, celsius in gap.temperatures { expect plain.temperature(slots, at + i) == celsius.units }
+  }
+
+  expect judged.map(report => report.variety) == varieties.map(variety => variety.name)
+  for i, variety in varieties {
+    expect_verdict_agrees(judged[i].verdict, variety.requirement, start, temperatures)
+  }
+}
+
+fn expect_verdict_agrees(verdict: Verdict, requirement: F64, start: Int, temperatures: [Int?]) {
+  running = plain.running_totals(temperatures)
+  needed = requirement - running[running.size - 1]
+  missing = temperatures.count(known => known is none)
+  if running.find_where(total => total >= requirement) is some(i) {
+    expect verdict
+      == :met(Hour.from_number(start + i), temperatures[..i].count(known => known is none))
+  } else if missing == 0 {
+    expect verdict is :short(short_by) and short_by.is_near(needed, 1e-6)
+  } else {
+    expect verdict is :unsure(short_by, unknown)
+      and short_by.is_near(needed, 1e-6)
+      and unknown == missing
+  }
+}
+
+// Drawn weather is often brief, so it's given a cold spell, in which a variety can be met.
+test "each season agrees with a plain version, and with a call for that season alone" (
+  north: Weather,
+  south: Weather,
+  spans: Spans,
+  offset: time.Offset,
+  seed: u64,
+) {
+  seasons = spans.map(span => span.season())
+  weathers = [north, south]
+  slots = weathers.map(weather => plain.slots(weather.spells + [:chilly(40, 90)] + weather.spells))
+  var orchard = List<Planting>()
+  for i, weather in weathers {
+    orchard.push(Planting {
+      block: write_block("block {i}", weather.first, slots[i], offset, seed),
+      varieties: [1.37, 0.41, 2.63][i..].map(requirement => Variety {
+        name: "needs {requirement}",
+        requirement,
+      }),
+    })
+  }
+
+  reports = accumulate_by_season(orchard, offset, seasons)
+  expect reports.map(report => report.block) == ["block 0", "block 1"]
+  for i, planting in orchard {
+    :counted(history) = reports[i].outcome else panic("the block should have its seasons")
+    expect history.seasons.map(report => report.season) == seasons
+    for report in history.seasons {
+      expect_season_agrees(
+        report.outcome,
+        report.season,
+        planting.varieties,
+        weathers[i].first,
+        slots[i],
+      )
+      expect accumulate_by_season([planting], offset, [report.season])[0].outcome is :counted(alone)
+        and alone.seasons == [report]
     }
   }
 }
