@@ -3,7 +3,7 @@
 A library for a grower's Rust app. It reads hourly temperature files for each block of an orchard,
 and accumulates chill portions with the two-stage dynamic model (Fishman, Erez and Couvillon, 1987).
 For each block it returns the running total by day, the gaps that it filled and the gaps that it
-refused.
+refused. A second call does that for each season, and says when each variety had enough chill.
 
 ## Try it
 Build the crate, and run the small caller in hosts/rust on the files in sample/, which has a folder
@@ -25,6 +25,40 @@ river
   2026-12-03   1.08  (4 h missing)
   2026-12-04   1.84
   refused 10 h from 2026-12-02 18:00
+```
+
+To count by season, give each season's first and last dates. A variety needs its block, its name and
+its requirement in portions.
+
+    cargo run --quiet --manifest-path hosts/rust/Cargo.toml -- sample -480 \
+      --season 2026-12-01 2026-12-04 --season 2025-12-01 2025-12-04 \
+      --variety hill Mid 1.5 --variety hill Late 3 --variety river Late 3
+
+```text
+hill, 2026-12-01 to 2026-12-04
+  2026-12-01   0.00
+  2026-12-02   1.31
+  2026-12-03   1.31
+  2026-12-04   2.54
+  filled 3 h from 2026-12-02 07:00, between 4.500 and 9.300 °C
+  Mid: met at 2026-12-04 04:00, with 0 h missing before it
+  Late: short by 0.46
+hill, 2025-12-01 to 2025-12-04
+  no data
+hill, all seasons
+  Mid: 1 met, 0 short, 0 unsure, 1 without data
+  Late: 0 met, 1 short, 0 unsure, 1 without data
+river, 2026-12-01 to 2026-12-04
+  2026-12-01   0.00
+  2026-12-02   1.08  (6 h missing)
+  2026-12-03   1.08  (4 h missing)
+  2026-12-04   1.84
+  refused 10 h from 2026-12-02 18:00
+  Late: unsure, with 1.16 still needed and 10 h missing
+river, 2025-12-01 to 2025-12-04
+  no data
+river, all seasons
+  Late: 0 met, 0 short, 1 unsure, 1 without data
 ```
 
 ## Call it
@@ -65,6 +99,72 @@ If a path comes to lead to a different file while the call waits to read it, its
 `Problem::Replaced`, which holds the path. The library doesn't retry, so call again when your sync
 has ended. A file that's missing, or can't be looked up, opened or read, is `Problem::Unreadable`.
 
+## Count by season
+`accumulate_by_season` reads the same files, and starts each season from zero. A season runs from
+00:00 on its first date through the 23:00 hour of its last, so in midwinter, end it yesterday.
+Seasons may overlap, repeat and come in any order.
+
+```rust
+use stet_chill::{accumulate_by_season, Block, HistoryOutcome, Planting, Season, SeasonOutcome};
+use stet_chill::{TimeDate, Variety, Verdict};
+
+async fn show_winters() -> Result<(), Box<dyn std::error::Error>> {
+    let orchard = [Planting {
+        block: Block { name: "hill".into(), files: vec!["sample/hill/station.csv".into()] },
+        varieties: vec![Variety { name: "Mid".into(), requirement: 1.5 }],
+    }];
+    let winters = [2025, 2026].map(|year| Season {
+        first: TimeDate { year, month: 9, day: 1 },
+        last: TimeDate { year: year + 1, month: 2, day: 28 },
+    });
+    for report in accumulate_by_season(&orchard, -480, &winters).await? {
+        let history = match report.outcome {
+            HistoryOutcome::Counted(history) => history,
+            HistoryOutcome::Failed(problem) => {
+                eprintln!("{}: {problem}", report.block);
+                continue;
+            }
+        };
+        for winter in history.seasons {
+            let SeasonOutcome::Counted { varieties, .. } = winter.outcome else {
+                println!("{} {}: no data", report.block, winter.season);
+                continue;
+            };
+            for judged in varieties {
+                print!("{} {}: {} ", report.block, winter.season, judged.variety);
+                match judged.verdict {
+                    Verdict::Met { hour, .. } => println!("was met at {hour}"),
+                    Verdict::Short { still_needed } => println!("is {still_needed:.2} short"),
+                    Verdict::Unsure { missing_hours, .. } => println!("lacks {missing_hours} h"),
+                }
+            }
+        }
+        for tally in history.tallies {
+            println!("{} was met in {} of {}", tally.variety, tally.met, winters.len());
+        }
+    }
+    Ok(())
+}
+```
+
+A season with no reading in it is `NoData`, and has no total. Any other has a `chill` with its days
+and gaps, and a verdict for each variety.
+
+| Verdict | When | What it holds |
+|-|-|-|
+| `Met` | The unrounded total reached the requirement. | The first hour that it did, and the hours missing before that |
+| `Short` | It didn't, and no hour is missing. | The portions still needed |
+| `Unsure` | It didn't, and some hour is missing. | The portions still needed, and the hours missing |
+
+Whether a gap is filled is decided from all of the block's rows. A filled gap at a season's edge is
+listed whole, and a refused one by its hours inside. Hours before the block's first row or after its
+last are refused too.
+
+Whatever fails a block or a call without seasons does so here, even if it's outside every season.
+The call also fails with a `BadRequest`, before any file is read, if there are no seasons, a season
+ends before it starts or has more than 366 days, a requirement isn't a finite number above zero, or
+one block lists a variety twice.
+
 ## Station files
 A file is CSV with a row of headings. Other columns than these are ignored.
 
@@ -90,7 +190,8 @@ and adds no chill.
   first stage starts again, since carrying it over would be a way of bridging the gap. That costs
   about one portion in mild weather, and several after long frost: a gap of seven hours costs 3
   after a week at -2 °C, and 8 after a month at -10 °C.
-- **The count runs from a block's first row to its last,** so pass just one season's files.
+- **`accumulate` counts from a block's first row to its last.** To compare a total with a variety's
+  requirement, count by season.
 - **A copy of another block's file isn't looked for,** and counts for both blocks. To guard against
   that, give your files a `block` column.
 - **A file that's cut short within its last temperature can give one wrong reading,** with no

@@ -1,51 +1,141 @@
 //! Prints the chill of an orchard whose folder has a folder of CSV files for each block.
 
 use std::error::Error;
+use std::fmt::Display;
 use std::path::{Path, PathBuf};
 use std::process::ExitCode;
 use std::{env, fs, io};
-use stet_chill::{accumulate, stet, Block, Chill, Outcome};
+use stet_chill::{
+    accumulate, accumulate_by_season, stet, Block, Chill, History, HistoryOutcome, Outcome,
+    Planting, Season, SeasonOutcome, TimeDate, Variety, Verdict,
+};
+
+const USAGE: &str = "usage: chill-report FOLDER UTC_OFFSET_MINUTES \
+                     [--season FIRST LAST]... [--variety BLOCK NAME PORTIONS]...";
+
+/// What's asked for by season. Each variety comes with the name of its block.
+#[derive(Default)]
+struct Options {
+    seasons: Vec<Season>,
+    varieties: Vec<(String, Variety)>,
+}
 
 fn main() -> ExitCode {
     let args: Vec<String> = env::args().skip(1).collect();
-    let [folder, offset] = &args[..] else {
-        eprintln!("usage: chill-report FOLDER UTC_OFFSET_MINUTES");
+    let [folder, offset, rest @ ..] = &args[..] else {
+        eprintln!("{USAGE}");
         return ExitCode::from(2);
+    };
+    let options = match parse_options(rest) {
+        Ok(options) => options,
+        Err(error) => {
+            eprintln!("chill-report: {error}\n{USAGE}");
+            return ExitCode::from(2);
+        }
     };
 
     // An app that has an executor of its own would await this there.
-    stet::block_on(report(Path::new(folder), offset)).unwrap_or_else(|error| {
+    stet::block_on(report(Path::new(folder), offset, &options)).unwrap_or_else(|error| {
         eprintln!("chill-report: {error}");
         ExitCode::FAILURE
     })
 }
 
-async fn report(folder: &Path, offset: &str) -> Result<ExitCode, Box<dyn Error>> {
+fn parse_options(mut args: &[String]) -> Result<Options, String> {
+    let mut options = Options::default();
+    loop {
+        args = match args {
+            [] => return Ok(options),
+            [flag, first, last, rest @ ..] if flag == "--season" => {
+                let (first, last) = (parse_date(first)?, parse_date(last)?);
+                options.seasons.push(Season { first, last });
+                rest
+            }
+            [flag, block, name, portions, rest @ ..] if flag == "--variety" => {
+                let name = name.clone();
+                let requirement = portions
+                    .parse()
+                    .map_err(|_| format!("{portions} isn't a number of portions"))?;
+                let variety = Variety { name, requirement };
+                options.varieties.push((block.clone(), variety));
+                rest
+            }
+            _ => return Err(format!("can't use \"{}\"", args.join(" "))),
+        }
+    }
+}
+
+/// The library refuses a date that isn't in the calendar.
+fn parse_date(text: &str) -> Result<TimeDate, String> {
+    let parts: Vec<_> = text.split('-').map(|n| (n.len(), n.parse())).collect();
+    match parts[..] {
+        [(4, Ok(year)), (2, Ok(month)), (2, Ok(day))] => Ok(TimeDate { year, month, day }),
+        _ => Err(format!("{text} isn't a date such as 2026-12-01")),
+    }
+}
+
+async fn report(
+    folder: &Path,
+    offset: &str,
+    options: &Options,
+) -> Result<ExitCode, Box<dyn Error>> {
     let offset = offset
         .parse()
         .map_err(|_| "the offset isn't a whole number of minutes")?;
+    let folders = find_block_folders(folder)?;
+    for (block, _) in &options.varieties {
+        if !folders
+            .iter()
+            .any(|path| path.file_name() == Some(block.as_ref()))
+        {
+            return Err(format!("there's no block named {block}").into());
+        }
+    }
+
     let mut code = ExitCode::SUCCESS;
+    let mut print_failure = |block: &str, problem: &dyn Display| {
+        eprintln!("{block} has no total: {problem}");
+        code = ExitCode::FAILURE;
+    };
     let mut orchard = Vec::new();
-    for path in find_block_folders(folder)? {
+    for path in folders {
         let name = to_text(path.strip_prefix(folder)?)?;
         match find_station_files(&path) {
             Ok(files) => orchard.push(Block { name, files }),
-            Err(problem) => {
-                eprintln!("{name} has no total: {problem}");
-                code = ExitCode::FAILURE;
-            }
+            Err(problem) => print_failure(&name, &problem),
         }
     }
-    for report in accumulate(&orchard, offset).await? {
-        match report.outcome {
-            Outcome::Counted(chill) => print_chill(&report.block, &chill),
-            Outcome::Failed(problem) => {
-                eprintln!("{} has no total: {problem}", report.block);
-                code = ExitCode::FAILURE;
+
+    if options.seasons.is_empty() && options.varieties.is_empty() {
+        for report in accumulate(&orchard, offset).await? {
+            match report.outcome {
+                Outcome::Counted(chill) => print_chill(&report.block, &chill),
+                Outcome::Failed(problem) => print_failure(&report.block, &problem),
+            }
+        }
+    } else {
+        let plantings: Vec<_> = orchard
+            .into_iter()
+            .map(|block| plant(block, options))
+            .collect();
+        for report in accumulate_by_season(&plantings, offset, &options.seasons).await? {
+            match report.outcome {
+                HistoryOutcome::Counted(history) => print_history(&report.block, &history),
+                HistoryOutcome::Failed(problem) => print_failure(&report.block, &problem),
             }
         }
     }
     Ok(code)
+}
+
+fn plant(block: Block, options: &Options) -> Planting {
+    let varieties = options
+        .varieties
+        .iter()
+        .filter(|(name, _)| *name == block.name)
+        .map(|(_, variety)| variety.clone())
+        .collect();
+    Planting { block, varieties }
 }
 
 /// Includes anything that can't be looked up, since it may be a block on a disk that's missing.
@@ -90,8 +180,8 @@ fn to_text(path: &Path) -> Result<String, String> {
         .ok_or_else(|| format!("{} isn't UTF-8", path.display()))
 }
 
-fn print_chill(block: &str, chill: &Chill) {
-    println!("{block}");
+fn print_chill(heading: &str, chill: &Chill) {
+    println!("{heading}");
     for day in &chill.days {
         match day.missing_hours {
             0 => println!("  {} {:6.2}", day.date, day.portions),
@@ -107,5 +197,43 @@ fn print_chill(block: &str, chill: &Chill) {
     }
     for gap in &chill.refused {
         println!("  refused {} h from {}", gap.hours, gap.first);
+    }
+}
+
+fn print_history(block: &str, history: &History) {
+    for report in &history.seasons {
+        let heading = format!("{block}, {}", report.season);
+        match &report.outcome {
+            SeasonOutcome::Counted { chill, varieties } => {
+                print_chill(&heading, chill);
+                for judged in varieties {
+                    println!("  {}: {}", judged.variety, describe(&judged.verdict));
+                }
+            }
+            SeasonOutcome::NoData => println!("{heading}\n  no data"),
+        }
+    }
+    if !history.tallies.is_empty() {
+        println!("{block}, all seasons");
+    }
+    for tally in &history.tallies {
+        println!(
+            "  {}: {} met, {} short, {} unsure, {} without data",
+            tally.variety, tally.met, tally.short, tally.unsure, tally.no_data
+        );
+    }
+}
+
+fn describe(verdict: &Verdict) -> String {
+    match verdict {
+        Verdict::Met {
+            hour,
+            missing_hours_before,
+        } => format!("met at {hour}, with {missing_hours_before} h missing before it"),
+        Verdict::Short { still_needed } => format!("short by {still_needed:.2}"),
+        Verdict::Unsure {
+            still_needed,
+            missing_hours,
+        } => format!("unsure, with {still_needed:.2} still needed and {missing_hours} h missing"),
     }
 }

@@ -57,6 +57,83 @@ fn bad_arguments_print_no_totals() {
     }
 }
 
+fn run_sample_with(options: &str) -> Output {
+    let args: Vec<_> = [SAMPLE, "-480"]
+        .into_iter()
+        .chain(options.split(' '))
+        .collect();
+    run(&args)
+}
+
+#[test]
+fn prints_the_sample_orchard_by_season() {
+    let output = run_sample_with(
+        "--season 2026-12-01 2026-12-04 --season 2025-12-01 2025-12-04 \
+         --variety hill Mid 1.5 --variety hill Late 3 --variety river Late 3",
+    );
+    assert!(output.status.success());
+    assert_eq!(
+        String::from_utf8(output.stdout).unwrap(),
+        "\
+hill, 2026-12-01 to 2026-12-04
+  2026-12-01   0.00
+  2026-12-02   1.31
+  2026-12-03   1.31
+  2026-12-04   2.54
+  filled 3 h from 2026-12-02 07:00, between 4.500 and 9.300 °C
+  Mid: met at 2026-12-04 04:00, with 0 h missing before it
+  Late: short by 0.46
+hill, 2025-12-01 to 2025-12-04
+  no data
+hill, all seasons
+  Mid: 1 met, 0 short, 0 unsure, 1 without data
+  Late: 0 met, 1 short, 0 unsure, 1 without data
+river, 2026-12-01 to 2026-12-04
+  2026-12-01   0.00
+  2026-12-02   1.08  (6 h missing)
+  2026-12-03   1.08  (4 h missing)
+  2026-12-04   1.84
+  refused 10 h from 2026-12-02 18:00
+  Late: unsure, with 1.16 still needed and 10 h missing
+river, 2025-12-01 to 2025-12-04
+  no data
+river, all seasons
+  Late: 0 met, 0 short, 1 unsure, 1 without data
+"
+    );
+}
+
+#[test]
+fn a_bad_season_or_variety_is_named_and_prints_no_totals() {
+    let cases = [
+        (
+            "--season 2026-12-01",
+            2,
+            "can't use \"--season 2026-12-01\"",
+        ),
+        ("--season 26-12-01 26-12-03", 2, "26-12-01 isn't a date"),
+        ("--season 2026-02-30 2026-03-01", 1, "seasons[0].first"),
+        ("--season 2026-12-03 2026-12-01", 1, "ends before it starts"),
+        ("--variety hill Mid 1.5", 1, "there are no seasons"),
+        ("--variety hill Mid many", 2, "many isn't a number"),
+        ("--variety hil Mid 1.5", 1, "there's no block named hil"),
+        (
+            "--season 2026-12-01 2026-12-03 --variety hill Mid NaN",
+            1,
+            "Mid in hill isn't a finite number",
+        ),
+    ];
+    for (options, code, words) in cases {
+        let output = run_sample_with(options);
+        let errors = String::from_utf8(output.stderr).unwrap();
+        assert_eq!(output.status.code(), Some(code), "{options}");
+        assert!(
+            output.stdout.is_empty() && errors.contains(words),
+            "{errors}"
+        );
+    }
+}
+
 /// Writes an orchard of these files, each given as its path and its rows.
 fn write_orchard(test: &str, files: &[(&str, &str)]) -> PathBuf {
     let name = format!("{test}-{}", std::process::id());
@@ -128,4 +205,33 @@ fn a_block_whose_folder_cannot_be_reached_is_named() {
         assert!(errors.starts_with("hill has no total: "), "{errors}");
         assert_eq!(errors.lines().count(), 1, "{errors}");
     }
+}
+
+#[test]
+fn a_failed_block_is_named_by_season_too() {
+    let files = [
+        ("hill/a.csv", "2020-01-01 00:00,75\n"),
+        ("river/a.csv", "2026-12-01 00:00,4\n"),
+    ];
+    let folder = write_orchard("failed-season", &files);
+    let output = run(&[
+        folder.to_str().unwrap(),
+        "0",
+        "--season",
+        "2026-12-01",
+        "2026-12-01",
+    ]);
+    fs::remove_dir_all(folder).unwrap();
+
+    assert_eq!(output.status.code(), Some(1));
+    assert_eq!(
+        String::from_utf8(output.stdout).unwrap(),
+        "\
+river, 2026-12-01 to 2026-12-01
+  2026-12-01   0.00  (23 h missing)
+  refused 23 h from 2026-12-01 01:00
+"
+    );
+    let errors = String::from_utf8(output.stderr).unwrap();
+    assert!(errors.starts_with("hill has no total: "), "{errors}");
 }
