@@ -81,6 +81,8 @@ pub fn count_by_season(
   asked: [Season],
   varieties: [Variety],
 ) -> HistoryOutcome fails NoAnswer {
+  proved require every season in asked { season.first.day_number() <= season.last.day_number() }
+
   record = read_record(block, utc_offset_minutes) catch Problem(problem) { return :failed(problem) }
   :counted(seasons.accumulate(record, asked, varieties))
 }
@@ -153,6 +155,7 @@ fn read_file(file: File) -> Text fails Problem | NoAnswer {
       file.lookup != :found(FileId { device: stat.device, inode: stat.inode })
     })
 
+  claim if fails Problem.replaced(path) { path == file.path }
   claim never uses files except [io.open, io.File.stat, io.File.read_all]
 
   id = match file.lookup {

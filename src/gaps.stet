@@ -65,9 +65,7 @@ pub fn fill(record: Record) -> Series {
 
   // **The filled gaps show the temperatures that were used,** and none is listed twice.
   claim every gap in result.filled { is_used(gap, result.temperatures) }
-  claim every i in 1..result.filled.size {
-    result.filled[i - 1].first.number() < result.filled[i].first.number()
-  }
+  claim are_apart(result.filled)
 
   var temperatures = List<Reading>(), filled = List<FilledGap>(), refused = List<RefusedGap>()
   var next = Int(record.first)
@@ -141,6 +139,26 @@ fn interpolate(from: Celsius, to: Celsius, step: Int, steps: Int) -> Celsius {
 // Returns the hours from `first` to `last`, with nothing more filled than already was. A filled gap
 // that reaches into them is listed whole, and each run of them with no temperature is refused.
 pub fn Series.within(self, first: HourNumber, last: HourNumber) -> Series {
+  proved require first <= last, @is_sorted()
+
+  // **It has the temperatures of these hours, and no others.**
+  claim is_in_order(result.temperatures, first, last)
+  claim every used in result.temperatures { @temperatures.has(used) }
+  claim every used in @temperatures {
+    if first <= used.hour <= last { result.temperatures.has(used) }
+  }
+
+  // **It lists the filled gaps that have an hour inside,** whole and once, and no others.
+  claim every gap in result.filled { @filled.has(gap) and reaches_into(gap, first, last) }
+  claim every gap in @filled {
+    if reaches_into(gap, first, last) { result.filled.has(gap) }
+  }
+
+  claim are_apart(result.filled)
+
+  // **Each hour has a temperature or is in one refused gap, and never both.**
+  claim are_the_missing_runs(result.refused, result.temperatures, first, last)
+
   from = @temperatures.partition_point(used => used.hour < first)
   to = @temperatures.partition_point(used => used.hour <= last)
   from_gap = @filled.partition_point(gap => gap.first.number() + gap.temperatures.size <= first)
@@ -154,8 +172,19 @@ pub fn Series.within(self, first: HourNumber, last: HourNumber) -> Series {
 }
 
 fn missing_runs(temperatures: [Reading], first: HourNumber, last: HourNumber) -> List<RefusedGap> {
+  proved require first <= last, is_in_order(temperatures, first, last)
+  claim are_the_missing_runs(result, temperatures, first, last)
+
   var runs = List<RefusedGap>(), next = Int(first)
-  for used in temperatures {
+  for i, used in temperatures {
+    invariant next == if i == 0 { first } else { temperatures[i - 1].hour + 1 }
+    invariant i + runs.sum(gap => gap.hours) == next - first
+    invariant every gap in runs {
+      gap.first.number() + gap.hours < next and is_unused(gap, temperatures)
+    }
+
+    invariant every hour in first..next { is_accounted_for(hour, temperatures, runs) }
+
     if next < used.hour {
       runs.push(RefusedGap { first: Hour.from_number(next), hours: used.hour - next })
     }
@@ -252,6 +281,44 @@ spec fn are_in_order(refused: [RefusedGap], first: Int, last: Int) -> Bool {
     and every i in 1..refused.size {
       refused[i - 1].first.number() + refused[i - 1].hours <= refused[i].first.number()
     }
+}
+
+spec fn are_the_missing_runs(
+  refused: [RefusedGap],
+  temperatures: [Reading],
+  first: Int,
+  last: Int,
+) -> Bool {
+  are_in_order(refused, first, last)
+    and temperatures.size + refused.sum(gap => gap.hours) == last + 1 - first
+    and (every gap in refused { is_unused(gap, temperatures) })
+    and (every hour in first..last + 1 { is_accounted_for(hour, temperatures, refused) })
+    and are_unbroken(refused)
+}
+
+// No gap starts where another ends, so a run of missing hours isn't listed in pieces.
+spec fn are_unbroken(refused: [RefusedGap]) -> Bool {
+  every i in 1..refused.size {
+    refused[i - 1].first.number() + refused[i - 1].hours < refused[i].first.number()
+  }
+}
+
+spec fn reaches_into(gap: FilledGap, first: Int, last: Int) -> Bool {
+  max(gap.first.number(), first) <= min(gap.first.number() + gap.temperatures.size - 1, last)
+}
+
+// Each has at least one hour, and ends before any later one starts.
+spec fn are_apart(filled: [FilledGap]) -> Bool {
+  every i, gap in filled {
+    gap.temperatures.size > 0 and every j in 0..i {
+      filled[j].first.number() + filled[j].temperatures.size <= gap.first.number()
+    }
+  }
+}
+
+pub spec fn Series.is_sorted(self) -> Bool {
+  are_apart(@filled)
+    and every i in 1..@temperatures.size { @temperatures[i - 1].hour < @temperatures[i].hour }
 }
 
 pub spec fn is_in_order(readings: [Reading], first: Int, last: Int) -> Bool {

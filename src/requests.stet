@@ -29,6 +29,12 @@ BadRequest is Shown {
 }
 
 pub fn check_seasons(seasons: [Season]) fails BadRequest {
+  // It says 366 itself, so that it checks `most_days`.
+  claim succeeds
+    == (seasons.size > 0 and every season in seasons {
+      0 <= season.last.day_number() - season.first.day_number() < 366
+    })
+
   if seasons.is_empty() { fail :no_seasons }
 
   for season in seasons {

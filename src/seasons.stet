@@ -35,6 +35,21 @@ pub data VarietyReport { variety: Text, verdict: Verdict }
 pub data Tally { variety: Text, met: Int, short: Int, unsure: Int, no_data: Int }
 
 pub fn accumulate(record: Record, seasons: [Season], varieties: [Variety]) -> History {
+  proved require every season in seasons { season.first.day_number() <= season.last.day_number() }
+
+  // **A season's answer doesn't depend on the others,** and the seasons stay in order.
+  claim result.seasons.size == seasons.size
+  claim every i, report in result.seasons {
+    report.season == seasons[i]
+      and identical(report.outcome, count(gaps.fill(record), seasons[i], varieties))
+  }
+
+  // **A season has no data just when it has no reading.**
+  claim every report in result.seasons {
+    (report.outcome is :no_data)
+      == not any reading in record.readings { is_in(reading.hour, report.season) }
+  }
+
   // Gaps are filled first, so that cutting a long one at a season's edge doesn't make it short.
   series = gaps.fill(record)
   reports =
@@ -46,6 +61,28 @@ pub fn accumulate(record: Record, seasons: [Season], varieties: [Variety]) -> Hi
 }
 
 fn count(whole: Series, season: Season, varieties: [Variety]) -> SeasonOutcome {
+  proved require season.first.day_number() <= season.last.day_number(), whole.is_sorted()
+
+  spec start = season.first.day_number() * 24
+  spec end = season.last.day_number() * 24 + 23
+  spec inside = whole.within(start, end)
+  spec running = totals.by_hour(inside.temperatures)
+
+  claim (result is :no_data) == not any used in whole.temperatures { is_in(used.hour, season) }
+
+  // **The days and gaps come from the season's own hours,** with the model run from zero.
+  claim if result is :counted(chill, _) {
+    chill.filled == inside.filled
+      and chill.refused == inside.refused
+      and totals.are_the_days(chill.days, start, end, running)
+      and every day in chill.days { totals.shows_its_total(day, running) }
+  }
+
+  // **Never decreases.**
+  claim if result is :counted(chill, _) {
+    every i in 1..chill.days.size { chill.days[i - 1].portions <= chill.days[i].portions }
+  }
+
   (first, last) = (season.first_hour(), season.last_hour())
   series = whole.within(first, last)
 
@@ -80,4 +117,10 @@ fn tally(reports: [SeasonReport], position: Size, variety: Str) -> Tally {
   }
 
   counts
+}
+
+// The terms of the claims above.
+
+spec fn is_in(hour: Int, season: Season) -> Bool {
+  season.first.day_number() <= hour.floor_div(24) <= season.last.day_number()
 }

@@ -80,9 +80,14 @@ pub fn by_day(totals: [Total], first: HourNumber, last: HourNumber) -> List<Day>
   claim every i in 1..result.size { result[i - 1].portions <= result[i].portions }
   claim are_the_days(result, first, last, totals)
 
+  // **A day shows the total that had been reached when it ended.**
+  claim every day in result { shows_its_total(day, totals) }
+  claim result[result.size - 1].portions == latest(totals)
+
   var days = List<Day>(), used = 0
   for day in first.floor_div(24)..last.floor_div(24) + 1 {
-    invariant if days.last() is some(yesterday) { yesterday.portions <= latest(totals[..used]) }
+    invariant if days.last() is some(yesterday) { yesterday.portions == latest(totals[..used]) }
+    invariant every listed in days { shows_its_total(listed, totals) }
     invariant days.size == day - first.floor_div(24)
     invariant every i, listed in days {
       is_day(listed, first.floor_div(24) + i, first, last, totals)
@@ -127,6 +132,16 @@ pub spec fn never_falls(totals: [Total]) -> Bool {
   every i, total in totals {
     total.portions >= 0.0 and every j in 0..i { totals[j].portions <= total.portions }
   }
+}
+
+// It's the highest total up to the end of the day, or zero.
+pub spec fn shows_its_total(day: Day, totals: [Total]) -> Bool {
+  end = day.date.day_number() * 24 + 24
+  (every total in totals {
+    if total.hour < end { total.portions <= day.portions }
+  })
+    and (day.portions == 0.0
+      or any total in totals { total.hour < end and total.portions == day.portions })
 }
 
 pub spec fn are_the_days(days: [Day], first: Int, last: Int, totals: [Total]) -> Bool {
