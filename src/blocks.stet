@@ -81,7 +81,7 @@ pub fn count_by_season(
   asked: [Season],
   varieties: [Variety],
 ) -> HistoryOutcome fails NoAnswer {
-  proved require every season in asked { season.first.day_number() <= season.last.day_number() }
+  proved require seasons.can_be_counted(asked, varieties)
 
   record = read_record(block, utc_offset_minutes) catch Problem(problem) { return :failed(problem) }
   :counted(seasons.accumulate(record, asked, varieties))

@@ -44,8 +44,19 @@ pub fn check_seasons(seasons: [Season]) fails BadRequest {
 }
 
 pub fn check_varieties(planting: Planting) fails BadRequest {
+  spec listed = planting.varieties
+
+  claim succeeds == every i, variety in listed {
+    0.0 < variety.requirement < F64.infinity()
+      and every j in 0..i { listed[j].name != variety.name }
+  }
+
   var names = Set<Text>()
-  for variety in planting.varieties {
+  for i, variety in planting.varieties {
+    invariant every name: Text {
+      names.has(name) == any j in 0..i { listed[j].name == name }
+    }
+
     if not (variety.requirement.is_finite() and variety.requirement > 0.0) {
       fail :bad_requirement(planting.block.name, variety.name)
     }

@@ -4,7 +4,7 @@ import time
 import ./gaps { Record, Series }
 import ./hours { HourNumber }
 import ./totals { Chill }
-import ./varieties { Variety, Verdict, judge }
+import ./varieties { Variety, Verdict, is_right, judge }
 
 // From 00:00 on the first date through the 23:00 hour of the last, on the orchard's clock.
 pub data Season { first: time.Date, last: time.Date }
@@ -35,7 +35,7 @@ pub data VarietyReport { variety: Text, verdict: Verdict }
 pub data Tally { variety: Text, met: Int, short: Int, unsure: Int, no_data: Int }
 
 pub fn accumulate(record: Record, seasons: [Season], varieties: [Variety]) -> History {
-  proved require every season in seasons { season.first.day_number() <= season.last.day_number() }
+  proved require can_be_counted(seasons, varieties)
 
   // **A season's answer doesn't depend on the others,** and the seasons stay in order.
   claim result.seasons.size == seasons.size
@@ -50,6 +50,12 @@ pub fn accumulate(record: Record, seasons: [Season], varieties: [Variety]) -> Hi
       == not any reading in record.readings { is_in(reading.hour, report.season) }
   }
 
+  // **Each variety's tally counts its own verdicts.**
+  claim result.tallies.size == varieties.size
+  claim every i, counts in result.tallies {
+    counts.variety == varieties[i].name and is_tally_of(counts, result.seasons, i)
+  }
+
   // Gaps are filled first, so that cutting a long one at a season's edge doesn't make it short.
   series = gaps.fill(record)
   reports =
@@ -62,6 +68,7 @@ pub fn accumulate(record: Record, seasons: [Season], varieties: [Variety]) -> Hi
 
 fn count(whole: Series, season: Season, varieties: [Variety]) -> SeasonOutcome {
   proved require season.first.day_number() <= season.last.day_number(), whole.is_sorted()
+  proved require every variety in varieties { variety.requirement > 0.0 }
 
   spec start = season.first.day_number() * 24
   spec end = season.last.day_number() * 24 + 23
@@ -81,6 +88,32 @@ fn count(whole: Series, season: Season, varieties: [Variety]) -> SeasonOutcome {
   // **Never decreases.**
   claim if result is :counted(chill, _) {
     every i in 1..chill.days.size { chill.days[i - 1].portions <= chill.days[i].portions }
+  }
+
+  // **Each variety gets the verdict for its own requirement,** in order.
+  claim if result is :counted(_, judged) {
+    judged.size == varieties.size and every i, report in judged {
+      report.variety == varieties[i].name
+        and is_right(report.verdict, varieties[i].requirement, running, start, end)
+    }
+  }
+
+  // **No verdict contradicts the days and gaps that are shown beside it.**
+  claim if result is :counted(chill, judged) {
+    every i, report in judged {
+      (report.verdict is :met(_, _))
+        == (chill.days[chill.days.size - 1].portions >= varieties[i].requirement)
+    }
+  }
+
+  claim if result is :counted(chill, judged) {
+    every report in judged {
+      match report.verdict {
+        :met(hour, _) => is_in(hour.number(), season)
+        :short(_) => chill.refused.is_empty()
+        :unsure(_, missing) => missing == chill.refused.sum(gap => gap.hours)
+      }
+    }
   }
 
   (first, last) = (season.first_hour(), season.last_hour())
@@ -104,8 +137,12 @@ fn count(whole: Series, season: Season, varieties: [Variety]) -> SeasonOutcome {
 
 // Counts the verdicts of the variety that's at `position` in the block's list.
 fn tally(reports: [SeasonReport], position: Size, variety: Str) -> Tally {
+  claim result.variety == variety and is_tally_of(result, reports, position)
+
   var counts = Tally { variety, met: 0, short: 0, unsure: 0, no_data: 0 }
-  for report in reports {
+  for i, report in reports {
+    invariant counts.variety == variety and is_tally_of(counts, reports[..i], position)
+
     match report.outcome {
       :no_data => counts.no_data += 1
       :counted(_, judged) => match judged[position].verdict {
@@ -123,4 +160,22 @@ fn tally(reports: [SeasonReport], position: Size, variety: Str) -> Tally {
 
 spec fn is_in(hour: Int, season: Season) -> Bool {
   season.first.day_number() <= hour.floor_div(24) <= season.last.day_number()
+}
+
+pub spec fn can_be_counted(seasons: [Season], varieties: [Variety]) -> Bool {
+  (every season in seasons { season.first.day_number() <= season.last.day_number() })
+    and every variety in varieties { variety.requirement > 0.0 }
+}
+
+spec fn is_tally_of(counts: Tally, reports: [SeasonReport], position: Int) -> Bool {
+  counts.met == reports.count(report => verdict_in(report, position) is some(:met(_, _)))
+    and counts.short == reports.count(report => verdict_in(report, position) is some(:short(_)))
+    and counts.unsure
+      == reports.count(report => verdict_in(report, position) is some(:unsure(_, _)))
+    and counts.no_data == reports.count(report => report.outcome is :no_data)
+}
+
+spec fn verdict_in(report: SeasonReport, position: Int) -> Verdict? {
+  :counted(_, judged) = report.outcome else return none
+  judged.get(position)?.verdict
 }
