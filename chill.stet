@@ -89,6 +89,49 @@ export fn accumulate_by_season(
   utc_offset_minutes: time.Offset,
   seasons: [Season],
 ) waits -> List<HistoryReport> fails BadRequest | Mixup | NoAnswer {
+  // **Only its own readings,** and its own varieties.
+  claim if succeeds { result.size == orchard.size }
+  claim if succeeds {
+    every i, report in result {
+      report.block == orchard[i].block.name and is_history_of(orchard[i], report.outcome)
+    }
+  }
+
+  claim before blocks.count_by_season(_, _, asked, _) { asked == seasons }
+
+  // **No file counts for two blocks.**
+  claim if succeeds {
+    every i in 0..orchard.size {
+      every j in 0..i {
+        are_listed_apart(orchard[j].block, orchard[i].block)
+          and if result[j].outcome is :counted(_) and result[i].outcome is :counted(_) {
+            were_found_apart(orchard[j].block, orchard[i].block)
+          }
+      }
+    }
+  }
+
+  // **The files that are read are the ones that were found apart.**
+  claim before blocks.count_by_season(listing, _, _, _) {
+    last check_separate(checked) returned _ and checked.has(listing)
+  }
+
+  // **A block is told to try again only for a file of its own.**
+  claim if succeeds {
+    every i, report in result {
+      if report.outcome is :failed(:replaced(path)) { orchard[i].block.files.has(path) }
+    }
+  }
+
+  // **Every time is read on the orchard's clock.**
+  claim before hours.parse(_, offset) { offset == utc_offset_minutes }
+
+  // **A bad request is refused before any file is touched, and no other is.**
+  claim (fails BadRequest(_)) == not is_good_request(orchard, seasons)
+  claim before blocks.look_up(_) { is_good_request(orchard, seasons) }
+
+  claim never uses files except [blocks.look_up, blocks.count_by_season]
+
   check_seasons(seasons)
   for planting in orchard { check_varieties(planting) }
 
@@ -97,6 +140,17 @@ export fn accumulate_by_season(
 
   var reports = List<HistoryReport>()
   for i, planting in orchard {
+    invariant reports.size == i
+    invariant every j, report in reports {
+      report.block == orchard[j].block.name and is_history_of(orchard[j], report.outcome)
+    }
+
+    invariant every j, report in reports {
+      if report.outcome is :counted(_) {
+        every file in found[j].files { file.lookup is :found(_) }
+      }
+    }
+
     outcome = blocks.count_by_season(found[i], utc_offset_minutes, seasons, planting.varieties)
     reports.push(HistoryReport { block: planting.block.name, outcome })
   }
@@ -110,6 +164,19 @@ spec fn is_outcome_of(block: Block, outcome: Outcome) -> Bool {
   any blocks.count(given, _) returned counted {
     lists(given, block) and identical(counted, outcome)
   }
+}
+
+spec fn is_history_of(planting: Planting, outcome: HistoryOutcome) -> Bool {
+  any blocks.count_by_season(given, _, _, varieties) returned counted {
+    lists(given, planting.block)
+      and identical(varieties, planting.varieties)
+      and identical(counted, outcome)
+  }
+}
+
+spec fn is_good_request(orchard: [Planting], seasons: [Season]) -> Bool {
+  requests.are_good_seasons(seasons)
+    and every planting in orchard { requests.are_good_varieties(planting.varieties) }
 }
 
 spec fn are_listed_apart(a: Block, b: Block) -> Bool {

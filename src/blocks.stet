@@ -83,6 +83,23 @@ pub fn count_by_season(
 ) -> HistoryOutcome fails NoAnswer {
   proved require seasons.can_be_counted(asked, varieties)
 
+  // **The block gets the seasons of its own record, or the problem that reading it had.**
+  claim before read_record(given, _) { given == block }
+  claim before seasons.accumulate(record, counted, judged) {
+    last read_record returned found
+      and found == record
+      and counted == asked
+      and identical(judged, varieties)
+  }
+
+  claim if succeeds and result is :counted(history) {
+    last seasons.accumulate returned accumulated and identical(history, accumulated)
+  }
+
+  claim if succeeds and result is :counted(_) { was_all_found(block) }
+  claim if succeeds and result is :failed(:replaced(path)) { was_replaced(block, path) }
+  claim never uses files except [read_record]
+
   record = read_record(block, utc_offset_minutes) catch Problem(problem) { return :failed(problem) }
   :counted(seasons.accumulate(record, asked, varieties))
 }

@@ -2,6 +2,7 @@
 
 import ./blocks { Planting }
 import ./seasons { Season }
+import ./varieties { Variety }
 
 const most_days = 366
 
@@ -29,11 +30,7 @@ BadRequest is Shown {
 }
 
 pub fn check_seasons(seasons: [Season]) fails BadRequest {
-  // It says 366 itself, so that it checks `most_days`.
-  claim succeeds
-    == (seasons.size > 0 and every season in seasons {
-      0 <= season.last.day_number() - season.first.day_number() < 366
-    })
+  claim succeeds == are_good_seasons(seasons)
 
   if seasons.is_empty() { fail :no_seasons }
 
@@ -46,10 +43,7 @@ pub fn check_seasons(seasons: [Season]) fails BadRequest {
 pub fn check_varieties(planting: Planting) fails BadRequest {
   spec listed = planting.varieties
 
-  claim succeeds == every i, variety in listed {
-    0.0 < variety.requirement < F64.infinity()
-      and every j in 0..i { listed[j].name != variety.name }
-  }
+  claim succeeds == are_good_varieties(listed)
 
   var names = Set<Text>()
   for i, variety in planting.varieties {
@@ -62,5 +56,20 @@ pub fn check_varieties(planting: Planting) fails BadRequest {
     }
 
     if not names.add(variety.name) { fail :repeated_variety(planting.block.name, variety.name) }
+  }
+}
+
+// The terms of the claims above. They say 366 themselves, so that they check `most_days`.
+
+pub spec fn are_good_seasons(seasons: [Season]) -> Bool {
+  seasons.size > 0 and every season in seasons {
+    0 <= season.last.day_number() - season.first.day_number() < 366
+  }
+}
+
+pub spec fn are_good_varieties(varieties: [Variety]) -> Bool {
+  every i, variety in varieties {
+    0.0 < variety.requirement < F64.infinity()
+      and every j in 0..i { varieties[j].name != variety.name }
   }
 }
