@@ -1,5 +1,7 @@
 // Calls the library by season, on files that are written out hour by hour.
 
+import io
+import sim
 import system { FakeDisk }
 import tasks
 import time
@@ -281,4 +283,31 @@ test "each variety has a tally of its own, in which a repeated season counts aga
     Tally { variety: "Late", met: 0, short: 2, unsure: 1, no_data: 1 },
     Tally { variety: "Early", met: 3, short: 0, unsure: 0, no_data: 1 },
   ]
+}
+
+test "a failing disk never gives a wrong verdict" {
+  orchard = [write_block("hill", long_file(), [mid, late])]
+  expected = accumulate_by_season(orchard, 0, [usual()])
+  simulate(() => {
+    reports = accumulate_by_season(orchard, 0, [usual()])
+    expect reports == expected or reports[0].outcome is :failed(:unreadable("hill.csv", _))
+  })
+}
+
+// A call looks both paths up, then both again, and then opens each file.
+test "a file that's replaced fails its own block, and changes no other's seasons" {
+  sim.set_max_delay(0ms)
+  orchard = [write_block("hill", long_file(), [mid]), write_block("river", long_file(), [late])]
+  Fs.write_file("new.csv", "time,temp_c\n{long_file()}")
+  lookups = each(1..=4)
+  (reports, _) = tasks.all(
+    () => accumulate_by_season(orchard, 0, [usual()]),
+    () => {
+      while FileInfo.stat.calls.size < lookups { _ = tasks.sleep(0s) }
+      io.rename("new.csv", "hill.csv", durable: false)
+    },
+  )
+
+  expect reports[0].outcome == :failed(:replaced("hill.csv"))
+  expect history(reports[1]) == history(accumulate_by_season(orchard, 0, [usual()])[1])
 }

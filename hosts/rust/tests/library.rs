@@ -8,7 +8,11 @@ use std::sync::Arc;
 use std::task::{Context, Wake, Waker};
 use std::{fs, thread};
 use stet_chill::stet::{block_on, Error};
-use stet_chill::{accumulate, Block, Chill, Mixup, Outcome, Problem, Report};
+use stet_chill::{
+    accumulate, accumulate_by_season, AccumulateBySeasonFailure, BadRequest, Block, Chill,
+    HistoryOutcome, Mixup, Outcome, Planting, Problem, Report, Season, SeasonOutcome, TimeDate,
+    Variety,
+};
 
 /// A folder for one test's files, which is removed when the test ends.
 struct Folder(PathBuf);
@@ -299,4 +303,87 @@ fn an_app_can_tell_when_to_call_again() {
     let again = block_on(accumulate(&orchard, 0)).unwrap();
     assert_eq!(totals(&again[0]), ["0.00", "0.98", "1.96"]);
     assert_eq!(again[1], reports[1]);
+}
+
+fn winter_from(year: i64) -> Season {
+    let date = |year, month, day| TimeDate { year, month, day };
+    Season {
+        first: date(year, 9, 1),
+        last: date(year + 1, 8, 31),
+    }
+}
+
+fn planted(block: Block, requirement: f64) -> [Planting; 1] {
+    let varieties = vec![Variety {
+        name: "Mid".into(),
+        requirement,
+    }];
+    [Planting { block, varieties }]
+}
+
+#[test]
+fn thirty_winters_are_counted_from_thirty_years_on_several_threads() {
+    // Each month has 28 days of readings. They're cold in December, and in every third January.
+    let folder = Folder::new("thirty");
+    let mut files = Vec::new();
+    for year in 1996..=2026 {
+        let mut rows = String::new();
+        for month in 1..=12 {
+            let celsius = if month == 12 || (month == 1 && year % 3 == 0) {
+                6
+            } else {
+                20
+            };
+            for hour in 0..28 * 24 {
+                let (day, hour) = (hour / 24 + 1, hour % 24);
+                writeln!(rows, "{year}-{month:02}-{day:02} {hour:02}:00,{celsius}").unwrap();
+            }
+        }
+        files.push(folder.write(&format!("{year}.csv"), &rows));
+    }
+    let orchard = planted(
+        Block {
+            name: "hill".into(),
+            files,
+        },
+        30.0,
+    );
+    let winters: Vec<_> = (1996..2026).map(winter_from).collect();
+
+    let [all, early, late] = thread::scope(|scope| {
+        let calls = [&winters[..], &winters[..10], &winters[10..]].map(|asked| {
+            let call = accumulate_by_season(&orchard, 0, asked);
+            scope.spawn(|| block_on(call).unwrap().remove(0).outcome)
+        });
+        calls.map(|call| match call.join().unwrap() {
+            HistoryOutcome::Counted(history) => history,
+            HistoryOutcome::Failed(problem) => panic!("{problem}"),
+        })
+    });
+    assert_eq!([early.seasons, late.seasons].concat(), all.seasons);
+    let tally = &all.tallies[0];
+    assert_eq!(
+        (tally.met, tally.short, tally.unsure, tally.no_data),
+        (10, 0, 20, 0)
+    );
+    for report in &all.seasons {
+        let SeasonOutcome::Counted { chill, .. } = &report.outcome else {
+            panic!("{} has no data", report.season);
+        };
+        let missing: i64 = chill.refused.iter().map(|gap| gap.hours).sum();
+        assert_eq!(missing + 12 * 28 * 24, chill.days.len() as i64 * 24);
+    }
+}
+
+#[test]
+fn an_app_can_tell_which_requirement_is_wrong() {
+    for requirement in [0.0, -1.0, f64::INFINITY, f64::NAN] {
+        let orchard = planted(block("hill", "lost.csv"), requirement);
+        let result = block_on(accumulate_by_season(&orchard, 0, &[winter_from(2027)]));
+        let Err(Error::Failed(AccumulateBySeasonFailure::BadRequest(bad))) = result else {
+            panic!("{result:?}");
+        };
+        let (block, variety) = ("hill".into(), "Mid".into());
+        assert_eq!(bad, BadRequest::BadRequirement { block, variety });
+    }
 }
