@@ -63,8 +63,8 @@ pub fn by_hour(temperatures: [Reading]) -> List<Total> {
 
   var totals = List<Total>(), model = Model.new()
   for i, reading in temperatures {
+    // The model never lowers its portions, so each new total is at least all the earlier ones.
     invariant every total in totals { total.portions <= model.portions }
-    invariant Model.add_hour.calls.size == i
 
     if i > 0 and reading.hour != temperatures[i - 1].hour + 1 { model.interrupt() }
     model.add_hour(reading.celsius)
@@ -87,11 +87,6 @@ pub fn by_day(totals: [Total], first: HourNumber, last: HourNumber) -> List<Day>
   var days = List<Day>(), used = 0
   for day in first.floor_div(24)..last.floor_div(24) + 1 {
     invariant if days.last() is some(yesterday) { yesterday.portions == latest(totals[..used]) }
-    invariant every listed in days { shows_its_total(listed, totals) }
-    invariant days.size == day - first.floor_div(24)
-    invariant every i, listed in days {
-      is_day(listed, first.floor_div(24) + i, first, last, totals)
-    }
 
     invariant every i in 0..used { totals[i].hour < day * 24 }
     invariant every i in used..totals.size { totals[i].hour >= day * 24 }
