@@ -78,3 +78,4 @@ None.
   it starts or has more than 366 days, a requirement isn't a finite number above zero, or one block
   lists a variety's name twice. Only the first mistake is reported, and seasons are checked first.
 - Varieties' names are compared exactly, so `Mid` and `mid` are two varieties.
+- The small caller prints no totals if a variety names a block that isn't in the orchard's folder.

@@ -199,7 +199,8 @@ and adds no chill.
 
 ## What's proved, and what's tested
 These are proved, for every input. Most are about the blocks that get a total: that a block with
-good files does get one is only tested.
+good files does get one is only tested. Both calls read files, fill gaps and keep blocks apart in
+the same way.
 
 **Gaps**
 - An interpolated temperature is in a gap of at most six hours. It lies between the readings on
@@ -218,11 +219,29 @@ good files does get one is only tested.
   rows give different temperatures for one hour.
 - Every time is read with the offset that the app passed, and goes to the nearest hour on that
   clock. This starts from the date, time and offset that Stet's ISO 8601 parser finds in the cell.
-- Every day from the first row's to the last's is listed, with its date and its missing hours.
-- The model is run once for each temperature, in order of time.
+- Every day from the first row's to the last's, or of a season with data, is listed, with its date,
+  its missing hours and the last hourly total that was reached by its end.
+- The model is run once for each temperature that counts, in order of time.
 - No step of the model lowers the portions, and no day's total is below that of the day before. This
   relies on two checks at run time: that the first stage is finite, and that the share of it that's
   banked is from 0 to 1. A test tries them at every possible temperature.
+
+**Seasons**
+- A season's answer depends only on the block's record, that season and the block's varieties. The
+  answers follow the order of the blocks, seasons and varieties.
+- A season's totals come from just the temperatures of its own hours, once gaps have been filled
+  from all of the block's rows. It lists, whole, just the filled gaps that have an hour inside it.
+- Each hour of a season with data has one temperature or is in one refused gap, and never both. The
+  refused gaps lie inside the season, and an unbroken run of missing hours is one gap.
+- A season has no data just when it has no reading.
+- A call fails with `BadRequest` just for the mistakes listed above, and before it touches any file.
+
+**Varieties**
+- A variety is met just when the total of the season's last day reaches its requirement. The hour
+  that's given is the first whose total does, and the count of missing hours before it is exact.
+- Otherwise it's short if no hour is missing, and unsure if any is. The portions still needed are
+  the requirement less the total, and the missing hours are those of the refused gaps.
+- Each variety's tally counts its own verdicts, and the seasons without data.
 
 **Keeping blocks apart**
 - A block's total comes from a function that's given that block alone, and reads only its paths.
@@ -246,13 +265,16 @@ good files does get one is only tested.
 - That each line is a row of its own, so that no note hides a reading. Generated files have quotes
   in the headings and the rows, and have to give every row or fail at the first line that's wrong.
 - How a gap's date and hour of the day stand for its first hour, which the proofs take as given.
-- The values of the portions, starting the first stage again after a refused gap, and which hour's
-  total a day shows. Generated orchards are written to files, and their reports are compared with a
-  plain version of the published equations, but not with another chill calculator.
+- The value of each hour's total, that a season starts from zero with an empty first stage, and that
+  the first stage starts again after a refused gap. Generated orchards are written to files, and
+  their reports and seasons are compared with a plain version of the published equations, but not
+  with another chill calculator.
 - That a replaced file does reach the app as `Replaced`, at whatever stage it's noticed, and that it
   changes no other block's report.
-- The wording of a failure, and the file and line that it names.
+- The wording of a failure, and the file, line, season or variety that it names. That a block fails
+  with the same problem in both calls.
 - The Rust caller, real files and links, awaiting and canceling, calls on several threads, and
   what's reported when the disk fails.
 
-A hundred blocks with 30 years of hours each (530 MB) took 4 to 7 seconds.
+A hundred blocks with 30 years of hours each (530 MB) took 4 to 7 seconds. Asking for 30
+winters and five varieties from such files takes about 2% more work.

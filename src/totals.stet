@@ -33,6 +33,7 @@ pub fn accumulate(record: Record) -> Chill {
 
   // **Every day is listed,** with the number of its hours that have no temperature.
   claim are_the_days(result.days, record.first, record.last, by_hour(temperatures))
+  claim every day in result.days { shows_its_total(day, by_hour(temperatures)) }
 
   // **The model runs once for each temperature,** in order of time.
   claim Model.add_hour.calls.size == temperatures.size
