@@ -23,7 +23,7 @@ fn season(first: Str, last: Str) -> Season { Season { first: date(first), last: 
 fn usual() -> Season { season("2026-12-01", "2026-12-03") }
 
 // Returns a row for each hour from `first` through `last`.
-fn rows(first: Str, last: Str, cell: Str = "6.0", zone: Str = "") -> Text {
+fn rows(first: Text, last: Text, cell: Str = "6.0", zone: Str = "") -> Text {
   from = hours.parse(first, 0) else panic("the time is valid")
   to = hours.parse(last, 0) else panic("the time is valid")
   List.filled_by(to + 1 - from, i => "{Hour.from_number(from + i)}{zone},{cell}\n").join("")
