@@ -1,7 +1,7 @@
 // Accumulates winter chill for the blocks of an orchard, from their weather stations' hourly files.
 
 import time
-import ./src/blocks { Block, HistoryOutcome, Outcome, Planting }
+import ./src/blocks { Block, HistoryOutcome, Outcome, Planting, Problem }
 import ./src/hours
 import ./src/listings { Mixup, check_separate, lists, look_up_orchard }
 import ./src/requests { BadRequest, check_seasons, check_varieties }
@@ -44,10 +44,13 @@ export fn accumulate(orchard: [Block], utc_offset_minutes: time.Offset) waits ->
     last check_separate(checked) returned _ and checked.has(listing)
   }
 
-  // **A block is told to try again only for a file of its own.**
+  // **A block is told to try again only for a file of its own.** Naming the read that failed also
+  // keeps the proof short.
   claim if succeeds {
     every i, report in result {
-      if report.outcome is :failed(:replaced(path)) { orchard[i].files.has(path) }
+      if report.outcome is :failed(:replaced(path)) {
+        orchard[i].files.has(path) and blocks.read_file failed Problem.replaced(_)
+      }
     }
   }
 
@@ -119,7 +122,9 @@ export fn accumulate_by_season(
   // **A block is told to try again only for a file of its own.**
   claim if succeeds {
     every i, report in result {
-      if report.outcome is :failed(:replaced(path)) { orchard[i].block.files.has(path) }
+      if report.outcome is :failed(:replaced(path)) {
+        orchard[i].block.files.has(path) and blocks.read_file failed Problem.replaced(_)
+      }
     }
   }
 

@@ -58,6 +58,16 @@ pub fn accumulate(record: Record, seasons: [Season], varieties: [Variety]) -> Hi
 
   // Gaps are filled first, so that cutting a long one at a season's edge doesn't make it short.
   series = gaps.fill(record)
+
+  // A filled gap is shorter than a day, so one of its ends is in any season that it reaches into.
+  prove every season in seasons {
+    every used in series.temperatures {
+      if is_in(used.hour, season) {
+        any reading in record.readings { is_in(reading.hour, season) }
+      }
+    }
+  }
+
   reports =
     seasons.map(season => SeasonReport { season, outcome: count(series, season, varieties) })
   History {
