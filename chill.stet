@@ -146,6 +146,8 @@ export fn accumulate_by_season(
   var reports = List<HistoryReport>()
   for i, planting in orchard {
     invariant reports.size == i
+
+    // Each report so far came from counting its own block.
     invariant every j, report in reports {
       report.block == orchard[j].block.name and is_history_of(orchard[j], report.outcome)
     }

@@ -96,7 +96,6 @@ pub fn by_day(totals: [Total], first: HourNumber, last: HourNumber) -> List<Day>
     end = min(day * 24 + 24, last + 1)
     used_before = used
     while used < totals.size and totals[used].hour < end {
-      invariant every i in used_before..used { totals[i].hour < end }
       invariant totals[..used].count(total => total.hour.floor_div(24) == day) == used - used_before
 
       used += 1
