@@ -1,7 +1,8 @@
 # Notes
 
 ## Open questions for the owner
-None.
+- Should two blocks be able to share one spare logger, or use each other's stations as spares? Rule
+  4 forbids it, so for now the call fails, as it does for any file that two blocks list.
 
 ## Rules that must always hold
 1. A gap longer than six hours is never interpolated, and its hours are reported as missing.
@@ -21,6 +22,9 @@ None.
     hour that it does. It's never called short while an hour is missing.
 11. Rules 1 to 8 also hold in every season. Each hour of a season with data has one temperature or
     is reported missing, never both.
+12. A spare reading never takes the place of a main one.
+13. An hour is listed as spare just when its temperature is a spare reading.
+14. A block with no spare files gets just the totals, gaps and verdicts of its main ones.
 
 ## Other rules that a user would notice
 - A reading counts for the nearest hour, and half past goes to the later one. So a file with several
@@ -45,7 +49,9 @@ None.
   the path and says to try again. The library doesn't retry. A file that's missing, or can't be
   looked up, opened or read, is unreadable, even if a sync took it away during the call. Adding rows
   to a file doesn't replace it.
-- If several of a block's files can't be used, its problem is that of the first in its list.
+- If several of a block's files can't be used, its problem is that of the first, taking its main
+  files before its spare ones. A conflict is reported only if every file could be used, and one
+  between main rows comes before one between spare rows.
 - Headings may be in any case, and any kind of space around a heading or a cell is ignored. A
   block's name has to match exactly.
 - Files are read as UTF-8. In another encoding, a block's name with an accent doesn't match, and a
@@ -57,6 +63,23 @@ None.
 - A file is refused if it has two `time`, `temp_c` or `block` columns. Other headings may repeat.
 - A row of only commas and spaces is skipped. Any other needs a cell for each heading.
 - The model takes 0 °C as 273 K, as the published version does.
+
+### Spare files
+- An hour with no reading in the main files takes the spare reading, if there is one, however short
+  the outage. It's taken as it is, with no correction for how the two loggers differ.
+- Gaps are found after that. A spare reading that was taken is a reading like any other, so it can
+  end a gap, split a long one into two that are filled, or give a season data.
+- A block's rows are those of all its files, main or spare, so even a blank spare row can lengthen
+  its record. It may have only spare rows.
+- A main and a spare reading may differ. Two spare rows that differ for one hour fail the block, as
+  does a spare file that can't be used, even if no hour needed them.
+- Each unbroken run of hours that were taken from spare files is listed once, even if it came from
+  several files. A filled hour is in no run. A season lists just the hours inside it, so a spare
+  reading outside it isn't listed even if it's one end of a gap that's filled inside.
+- A spare file belongs to one block, by rule 4. The call fails if another block lists it too, as
+  main or spare. One block may list a file as both, and then its readings are main ones.
+- The small caller takes spare files from a folder named exactly `spare`. If that can't be listed,
+  or is a link that leads nowhere, the block fails. A plain file of that name is ignored.
 
 ### Seasons and varieties
 - A season runs from 00:00 on its first date through the 23:00 hour of its last, on the orchard's
