@@ -5,7 +5,8 @@ import ./units { Celsius, Degrees }
 
 const longest_filled_gap = 6
 
-pub data Reading { hour: HourNumber, celsius: Celsius }
+// An hour's temperature. It's spare if it was taken from a spare file, so a filled hour's isn't.
+pub data Reading { hour: HourNumber, celsius: Celsius, is_spare: Bool = false }
 
 // What a block's stations recorded from hour `first` to hour `last`, with one reading an hour at
 // most.
