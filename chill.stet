@@ -3,7 +3,7 @@
 import time
 import ./src/blocks { Block, HistoryOutcome, Outcome, Planting, Problem }
 import ./src/hours
-import ./src/listings { Mixup, check_separate, lists, look_up_orchard }
+import ./src/listings { Mixup, check_separate, lists, look_up_orchard, paths_of }
 import ./src/requests { BadRequest, check_seasons, check_varieties }
 import ./src/seasons { Season }
 
@@ -49,7 +49,7 @@ export fn accumulate(orchard: [Block], utc_offset_minutes: time.Offset) waits ->
   claim if succeeds {
     every i, report in result {
       if report.outcome is :failed(:replaced(path)) {
-        orchard[i].files.has(path) and blocks.read_file failed Problem.replaced(_)
+        paths_of(orchard[i]).has(path) and blocks.read_file failed Problem.replaced(_)
       }
     }
   }
@@ -123,7 +123,7 @@ export fn accumulate_by_season(
   claim if succeeds {
     every i, report in result {
       if report.outcome is :failed(:replaced(path)) {
-        orchard[i].block.files.has(path) and blocks.read_file failed Problem.replaced(_)
+        paths_of(orchard[i].block).has(path) and blocks.read_file failed Problem.replaced(_)
       }
     }
   }
@@ -187,13 +187,13 @@ spec fn is_good_request(orchard: [Planting], seasons: [Season]) -> Bool {
 }
 
 spec fn are_listed_apart(a: Block, b: Block) -> Bool {
-  a.name != b.name and every path in a.files { not b.files.has(path) }
+  a.name != b.name and every path in paths_of(a) { not paths_of(b).has(path) }
 }
 
 // Each path of one block was found to lead to another file than each path of the other.
 spec fn were_found_apart(a: Block, b: Block) -> Bool {
-  every one in a.files {
-    every other in b.files {
+  every one in paths_of(a) {
+    every other in paths_of(b) {
       any blocks.look_up(first) returned :found(first_id) {
         first == one and any blocks.look_up(second) returned :found(second_id) {
           second == other and first_id != second_id

@@ -11,15 +11,23 @@ import ./seasons { History, Season }
 import ./station { Fault }
 import ./totals { Chill }
 import ./varieties { Variety }
+import ./spares
 
 // An orchard block, and the paths of its station's files, in any order.
-pub data Block { name: Text, files: List<Text> }
+pub data Block {
+  name: Text,
+  files: List<Text>,
+  // A spare logger's files, whose readings are taken for the hours that have none in `files`.
+  spare_files: List<Text> = [],
+}
 
 // A block, and the varieties to judge by its chill, of which there may be none.
 pub data Planting { block: Block, varieties: List<Variety> }
 
-// A block's name, and what was found at each of its paths.
-pub data Listing { name: Text, files: List<File> }
+// A block's name, and what was found at each of its paths. The first `main_count` are main files,
+// and the rest are spare. They're in one list so that every check of a block's files covers both.
+pub data Listing { name: Text, files: List<File>, main_count: Size } where main_count <= files.size
+
 pub data File { path: Text, lookup: Lookup }
 
 // A line of a file, counted from 1.
@@ -33,9 +41,9 @@ Place is Shown {
 pub type Problem =
   | unreadable(path: Text, reason: Text)
   | bad_line(place: Place, fault: Fault)
-  // Two rows give different temperatures for one hour.
+  // Two main rows, or two spare ones, give different temperatures for one hour.
   | conflict(hour: Hour, first: Place, second: Place)
-  // The block has no files, or they have only headings.
+  // The block has no files, main or spare, or they have only headings.
   | no_rows
   // The path came to lead to a different file during the call, so another call may succeed.
   | replaced(path: Text)
@@ -115,41 +123,59 @@ fn read_record(block: Listing, utc_offset_minutes: time.Offset) -> Record fails 
     name == block.name and last read_file returned contents and contents == text
   }
 
-  // **Every row of every file counts,** even one with no reading, and nothing else does.
+  // **The main files' rows are backed up by the spare files',** and never the other way around.
   claim if succeeds {
-    last merge.merge(entries) returned some(merged)
-      and merged == result
-      and are_the_parsed_rows(entries)
-      and every file in block.files { was_parsed(file) }
+    last spares.back_up(usual, backup) returned some(joined)
+      and joined == result
+      and is_record_of(block.files[..block.main_count], usual)
+      and is_record_of(block.files[block.main_count..], backup)
   }
 
   // **It's told to try again only if one of its own files was found to be replaced.**
   claim if fails Problem.replaced(path) { was_replaced(block, path) }
 
+  main_files = block.files[..block.main_count]
+  spare_files = block.files[block.main_count..]
+
+  // Every file is read before any rows are compared, so a bad one is reported before a conflict.
+  main_entries = read_entries(main_files, block.name, utc_offset_minutes)
+  spare_entries = read_entries(spare_files, block.name, utc_offset_minutes)
+  main = merge_entries(main_entries, main_files)
+  spare = merge_entries(spare_entries, spare_files)
+  spares.back_up(main, spare) else fail Problem.no_rows
+}
+
+fn read_entries(files: [File], block: Str, utc_offset_minutes: time.Offset) -> List<Entry>
+    fails Problem | NoAnswer {
+  // **Every row of every file counts,** even one with no reading, and nothing else does.
+  claim before read_file(file) { files.has(file) }
+  claim if succeeds {
+    are_the_parsed_rows(result) and every file in files { was_parsed(file) }
+  }
+
   var entries = List<Entry>()
-  for i, file in block.files {
+  for i, file in files {
     invariant are_the_parsed_rows(entries)
 
-    rows = station.parse(
-      read_file(file),
-      block.name,
-      utc_offset_minutes,
-    ) catch station.BadLine(bad) {
+    rows = station.parse(read_file(file), block, utc_offset_minutes) catch station.BadLine(bad) {
       fail Problem.bad_line(Place { path: file.path, line: bad.line }, bad.fault)
     }
 
     for row in rows { entries.push(Entry { file: i, row }) }
   }
 
-  record = merge.merge(entries) catch Conflict { first, second } {
-    fail Problem.conflict(Hour.from_number(first.row.hour), block.place(first), block.place(second))
-  }
-
-  record else fail Problem.no_rows
+  entries
 }
 
-fn Listing.place(self, entry: Entry) -> Place {
-  Place { path: @files[entry.file].path, line: entry.row.line }
+fn merge_entries(entries: [Entry], files: [File]) -> Record? fails Problem {
+  merge.merge(entries) catch Conflict { first, second } {
+    hour = Hour.from_number(first.row.hour)
+    fail Problem.conflict(hour, place_of(first, files), place_of(second, files))
+  }
+}
+
+fn place_of(entry: Entry, files: [File]) -> Place {
+  Place { path: files[entry.file].path, line: entry.row.line }
 }
 
 // Reads the file that was looked up, and no other. One that wasn't could be another block's.
@@ -234,6 +260,14 @@ spec fn was_all_found(block: Listing) -> Bool {
 
 spec fn was_replaced(block: Listing, path: Str) -> Bool {
   any read_file(file) failed Problem.replaced(_) { block.files.has(file) and file.path == path }
+}
+
+// It's what merging the rows of just these files gave.
+spec fn is_record_of(files: [File], record: Record?) -> Bool {
+  any read_entries(given, _, _) returned entries {
+    given == files
+      and any merge.merge(merged) returned found { merged == entries and found == record }
+  }
 }
 
 spec fn was_parsed(file: File) -> Bool {

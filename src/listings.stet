@@ -33,15 +33,19 @@ pub fn look_up_orchard(orchard: [Block]) -> List<Listing> fails NoAnswer {
 fn look_up_files(block: Block) -> Listing fails NoAnswer {
   claim if succeeds { lists(result, block) }
 
+  paths = block.files + block.spare_files
   Listing {
     name: block.name,
-    files: block.files.map(path => File { path, lookup: blocks.look_up(path) }),
+    files: paths.map(path => File { path, lookup: blocks.look_up(path) }),
+    main_count: block.files.size,
   }
 }
 
 fn confirm_files(listing: Listing) -> Listing fails NoAnswer {
   claim if succeeds {
-    result.name == listing.name and result.files.size == listing.files.size
+    result.name == listing.name
+      and result.files.size == listing.files.size
+      and result.main_count == listing.main_count
   }
 
   claim if succeeds {
@@ -142,9 +146,12 @@ spec fn has_changed(earlier: File, file: File) -> Bool {
 
 pub spec fn lists(listing: Listing, block: Block) -> Bool {
   listing.name == block.name
-    and listing.files.size == block.files.size
-    and every i, file in listing.files { file.path == block.files[i] and was_looked_up(file) }
+    and listing.main_count == block.files.size
+    and listing.files.size == paths_of(block).size
+    and every i, file in listing.files { file.path == paths_of(block)[i] and was_looked_up(file) }
 }
+
+pub spec fn paths_of(block: Block) -> [Text] { block.files + block.spare_files }
 
 pub spec fn are_separate(a: Listing, b: Listing) -> Bool {
   a.name != b.name and every one in a.files {

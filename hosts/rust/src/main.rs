@@ -101,7 +101,11 @@ async fn report(
     for path in folders {
         let name = to_text(path.strip_prefix(folder)?)?;
         match find_station_files(&path) {
-            Ok(files) => orchard.push(Block { name, files }),
+            Ok(files) => orchard.push(Block {
+                name,
+                files,
+                spare_files: Vec::new(),
+            }),
             Err(problem) => print_failure(&name, &problem),
         }
     }

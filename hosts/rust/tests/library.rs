@@ -54,6 +54,7 @@ impl Folder {
         Block {
             name: name.into(),
             files,
+            spare_files: Vec::new(),
         }
     }
 }
@@ -68,6 +69,7 @@ fn block(name: &str, file: &str) -> Block {
     Block {
         name: name.into(),
         files: vec![file.into()],
+        spare_files: Vec::new(),
     }
 }
 
@@ -345,6 +347,7 @@ fn thirty_winters_are_counted_from_thirty_years_on_several_threads() {
         Block {
             name: "hill".into(),
             files,
+            spare_files: Vec::new(),
         },
         30.0,
     );
