@@ -3,6 +3,7 @@
 import time
 import ./gaps { Record, Series }
 import ./hours { HourNumber }
+import ./spares
 import ./totals { Chill }
 import ./varieties { Variety, Verdict, is_right, judge }
 
@@ -137,6 +138,7 @@ fn count(whole: Series, season: Season, varieties: [Variety]) -> SeasonOutcome {
     days: totals.by_day(hourly, first, last),
     filled: series.filled,
     refused: series.refused,
+    spare: spares.runs(series.temperatures),
   }
 
   :counted(chill, varieties.map(variety => VarietyReport {

@@ -1,6 +1,10 @@
 // Takes a spare logger's readings for the hours that a block's main stations missed.
 
 import ./gaps { Reading, Record }
+import ./hours { Hour }
+
+// An unbroken run of hours whose temperatures were taken from spare files.
+pub data SpareRun { first: Hour, hours: Int }
 
 // Joins the record of a block's main files with that of its spare ones. Either is none if those
 // files have no rows.
@@ -30,4 +34,20 @@ fn interleave(main: [Reading], spare: [Reading]) -> List<Reading> {
 
   readings.extend(main[next..])
   readings
+}
+
+// Lists the runs of spare readings among these temperatures, which are in order of time.
+pub fn runs(temperatures: [Reading]) -> List<SpareRun> {
+  var found = List<SpareRun>()
+  for i, used in temperatures {
+    if not used.is_spare { continue }
+
+    if i > 0 and temperatures[i - 1].is_spare and temperatures[i - 1].hour + 1 == used.hour {
+      found[found.size - 1].hours += 1
+    } else {
+      found.push(SpareRun { first: Hour.from_number(used.hour), hours: 1 })
+    }
+  }
+
+  found
 }

@@ -31,3 +31,9 @@ test "blank rows of either kind widen the record" {
   expect back_up(measured, blank) == Record { ..blank, readings: [at(2, 6)] }
   expect back_up(blank, measured) == Record { ..blank, readings: [taken(2, 6)] }
 }
+
+test "a run ends at any hour that isn't spare, or has no temperature" {
+  found = runs([taken(-1, 8), taken(0, 8), at(1, 6), taken(2, 8), taken(10, 8), taken(11, 8)])
+  expect found.map(run => (Int(run.first.number()), run.hours)) == [(-1, 2), (2, 1), (10, 2)]
+  expect runs([]) == [] and runs([at(0, 6)]) == []
+}

@@ -4,6 +4,7 @@ import time
 import ./gaps { FilledGap, Reading, Record, RefusedGap }
 import ./hours { HourNumber }
 import ./model { Model }
+import ./spares { SpareRun }
 
 // The running total of chill portions, once this hour's temperature has been counted.
 pub data Total { hour: HourNumber, portions: F64 }
@@ -23,6 +24,7 @@ pub data Chill {
   days: List<Day>,
   filled: List<FilledGap>,
   refused: List<RefusedGap>,
+  spare: List<SpareRun>,
 }
 
 pub fn accumulate(record: Record) -> Chill {
@@ -49,6 +51,7 @@ pub fn accumulate(record: Record) -> Chill {
     days: by_day(by_hour(series.temperatures), record.first, record.last),
     filled: series.filled,
     refused: series.refused,
+    spare: spares.runs(series.temperatures),
   }
 }
 

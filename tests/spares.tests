@@ -66,6 +66,8 @@ fn filled(chill: Chill) -> List<Text> {
 
 fn refused(chill: Chill) -> List<Text> { chill.refused.map(gap => "{gap.hours} from {gap.first}") }
 
+fn runs(chill: Chill) -> List<Text> { chill.spare.map(run => "{run.hours} from {run.first}") }
+
 // Returns hill's problem, which has to be the same in both calls and leave its neighbor unharmed.
 fn problem_of(hill: Block) -> Problem {
   orchard = [hill, write_block([full()], [], "river")]
@@ -82,10 +84,11 @@ test "a long outage takes the spare readings" {
   hill = chill_of(write_block([broken()], [full("8.0")]))
   expect portions(hill) == ["0.00", "1.01", "1.97"]
   expect filled(hill) == [] and refused(hill) == []
+  expect runs(hill) == ["10 from 2026-12-02 00:00"]
 
   alone = chill_of(write_block([broken()], []))
   expect portions(alone) == ["0.00", "0.00", "0.98"]
-  expect refused(alone) == ["10 from 2026-12-02 00:00"]
+  expect refused(alone) == ["10 from 2026-12-02 00:00"] and runs(alone) == []
 }
 
 test "a short outage takes them too, and an hour with a main reading never does" {
@@ -93,13 +96,15 @@ test "a short outage takes them too, and an hour with a main reading never does"
   main = full().replace(rows(first, last, "6.0"), rows(first, last, "NA"))
   hill = chill_of(write_block([main], [full("12.0")]))
   expect portions(hill) == ["0.00", "0.96", "1.94"] and filled(hill) == []
+  expect runs(hill) == ["3 from 2026-12-02 00:00"]
 
   unbroken = chill_of(write_block([full()], [full("12.0")]))
-  expect portions(unbroken) == ["0.00", "0.98", "1.96"]
+  expect portions(unbroken) == ["0.00", "0.98", "1.96"] and runs(unbroken) == []
 }
 
 test "one spare reading can split a long gap into two that are filled" {
   hill = chill_of(write_block([broken()], ["2026-12-02 04:00,9.0\n2026-12-02 05:00,NA\n"]))
+  expect runs(hill) == ["1 from 2026-12-02 04:00"]
   expect filled(hill) == ["4 from 2026-12-02 00:00", "5 from 2026-12-02 05:00"]
   expect hill.filled[0].temperatures == [6.6, 7.2, 7.8, 8.4]
   expect hill.filled[1].temperatures == [8.5, 8.0, 7.5, 7.0, 6.5]
@@ -108,6 +113,7 @@ test "one spare reading can split a long gap into two that are filled" {
 
 test "what's left of a gap is refused if it's still long" {
   hill = chill_of(write_block([broken()], ["2026-12-02 01:00,9.0\n"]))
+  expect runs(hill) == ["1 from 2026-12-02 01:00"]
   expect filled(hill) == ["1 from 2026-12-02 00:00"] and hill.filled[0].temperatures == [7.5]
   expect refused(hill) == ["8 from 2026-12-02 02:00"]
   expect portions(hill) == ["0.00", "0.00", "0.98"]
@@ -120,18 +126,43 @@ test "spare rows lengthen a record, and count toward its seasons" {
   )
   hill = chill_of(block)
   expect portions(hill) == ["0.00", "0.98", "1.98", "1.98"]
+  expect runs(hill) == ["42 from 2026-12-02 12:00"]
 
-  expect season_of(block, december(1, 3)) is :counted(_, [mid])
+  expect season_of(block, december(1, 3)) is :counted(chill, [mid])
+    and runs(chill) == ["36 from 2026-12-02 12:00"]
     and mid.verdict is :met(hour, 0)
     and "{hour}" == "2026-12-03 08:00"
-  expect season_of(block, december(3, 3)) is :counted(_, [mid]) and mid.verdict == :short(1.5)
+  expect season_of(block, december(3, 3)) is :counted(chill, [mid])
+    and runs(chill) == ["24 from 2026-12-03 00:00"]
+    and mid.verdict == :short(1.5)
 }
 
 test "a block may have only spare rows, but it needs some row" {
   main: List<Text> = each([], [""])
   hill = chill_of(write_block(main, [full()]))
   expect portions(hill) == ["0.00", "0.98", "1.96"]
+  expect runs(hill) == ["72 from 2026-12-01 00:00"]
   expect problem_of(write_block(main, [""])) == :no_rows
+}
+
+test "a run may come from several files, but a filled hour ends it" {
+  spare: List<Text> = [
+    rows("2026-12-02 02:00", "2026-12-02 04:00", "8.0") + "2026-12-02 06:00,8.0\n",
+    rows("2026-12-02 00:00", "2026-12-02 02:00", "8.0"),
+  ]
+  expect runs(chill_of(write_block([broken()], spare)))
+    == ["5 from 2026-12-02 00:00", "1 from 2026-12-02 06:00"]
+}
+
+test "a spare reading gives its own season data, and isn't listed in one whose gap it ends" {
+  block =
+    write_block([rows("2026-12-02 02:00", "2026-12-02 23:00", "6.0")], ["2026-12-01 23:00,9\n"])
+  expect season_of(block, december(1, 1)) is :counted(chill, _)
+    and runs(chill) == ["1 from 2026-12-01 23:00"]
+  expect season_of(block, december(2, 2)) is :counted(chill, [mid])
+    and runs(chill) == []
+    and filled(chill) == ["2 from 2026-12-02 00:00"]
+    and mid.verdict is :short(_)
 }
 
 test "blank spare rows lengthen a record, but give no season data" {
