@@ -64,6 +64,32 @@ pub fn temperature(slots: [Int?], at: Size) -> Int? {
   from + (to - from) * (at - left) / (right - left)
 }
 
+// A slot for each hour from a logger's first row, at hour `first`, to its last.
+pub data Logged { first: Int, slots: List<Int?> }
+
+fn Logged.at(self, hour: Int) -> Int? { try @slots.get(hour - @first) }
+
+// Each hour from the first row of either to the last has its main reading, or else its spare one.
+pub fn backed_up(main: Logged, spare: Logged) -> Logged {
+  with_rows = [main, spare].filter(logged => not logged.slots.is_empty())
+  first = with_rows.map(logged => logged.first).min() else return main
+  end = with_rows.map(logged => logged.first + logged.slots.size).max() else return main
+  Logged {
+    first,
+    slots: List.filled_by(end - first, i => main.at(first + i) else spare.at(first + i)),
+  }
+}
+
+// Returns the first hour and the length of each run of spare hours, from hour `from` up to `to`.
+pub fn spare_runs(main: Logged, spare: Logged, from: Int, to: Int) -> List<(Int, Int)> {
+  // Just the spare hours are left empty.
+  marks = List<Int?>.filled_by(
+    to - from,
+    i => if main.at(from + i) is none and spare.at(from + i) is not none { none } else { 0 },
+  )
+  empty_runs(marks).map(((at, size)) => (from + at, size))
+}
+
 pub type Length = Int where 0 <= it <= 40
 pub type Spell = chilly(Length, u8) | any_weather(Celsius) | short_outage(u8) | outage(Length)
 

@@ -24,9 +24,12 @@ fn contents_of(file: FileNumber) -> Text { "time,temp_c\n{Hour.from_number(file 
 fn write_orchard() -> List<Block> {
   sim.set_max_delay(0ms)  // The disk takes no time, so a change can fall between any two steps.
   for file in 0..file_count { Fs.write_file("{path_of(file)}", contents_of(file)) }
-  List.filled_by(3, i => Block {
-    name: "block {i}",
-    files: ["{path_of(2 * i)}", "{path_of(2 * i + 1)}"],
+
+  // Each test runs with only main files, and again with each block's second file as its spare.
+  main_count = each(2, 1)
+  List.filled_by(3, i => {
+    paths: List<Text> = ["{path_of(2 * i)}", "{path_of(2 * i + 1)}"]
+    Block { name: "block {i}", files: paths[..main_count], spare_files: paths[main_count..] }
   })
 }
 

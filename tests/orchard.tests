@@ -7,7 +7,7 @@ import time
 import /chill { accumulate, accumulate_by_season }
 import /src/blocks { Block, Planting }
 import /src/hours { Hour }
-import /src/plain { Spell }
+import /src/plain { Logged, Spell }
 import /src/seasons { Season, SeasonOutcome }
 import /src/totals { Chill }
 import /src/units { Degrees }
@@ -20,8 +20,19 @@ type Spells = List<Spell> where it.size <= 12
 // A block's weather, which begins `first` hours after the start of 1970 on the orchard's clock.
 data Weather { first: i8, spells: Spells }
 
-// Each block's weather is spread over three files, out of order and with some rows repeated.
 fn write_block(name: Str, first: Int, slots: [Int?], offset: time.Offset, seed: u64) -> Block {
+  Block { name, files: write_files(name, name, Logged { first, slots }, offset, seed) }
+}
+
+// A logger's readings are spread over three files, out of order and with some rows repeated.
+fn write_files(
+  folder: Str,
+  name: Str,
+  logged: Logged,
+  offset: time.Offset,
+  seed: u64,
+) -> List<Text> {
+  Logged { first, slots } = logged
   var rng = random.new(seed), rows = List<(Text, Text)>()
   for i, slot in slots {
     // An hour with no reading may have no row, unless it's the one that begins or ends the record.
@@ -44,12 +55,12 @@ fn write_block(name: Str, first: Int, slots: [Int?], offset: time.Offset, seed: 
 
   var files = List<Text>()
   for i, text in texts {
-    Fs.write_file("{name}/{i}.csv", text)
-    files.push("{name}/{i}.csv")
+    Fs.write_file("{folder}/{i}.csv", text)
+    files.push("{folder}/{i}.csv")
   }
 
   rng.shuffle(edit files)
-  Block { name, files }
+  files
 }
 
 // Writes a minute that's nearest to this hour, on the orchard's clock, in UTC or in another zone.
@@ -220,5 +231,57 @@ test "each season agrees with a plain version, and with a call for that season a
       expect accumulate_by_season([planting], offset, [report.season])[0].outcome is :counted(alone)
         and alone.seasons == [report]
     }
+  }
+}
+
+fn spare_runs(chill: Chill) -> List<(Int, Int)> {
+  chill.spare.map(run => (Int(run.first.number()), run.hours))
+}
+
+// The spare starts within a day or so of the main logger, so that the two usually overlap.
+test "a block with spare files agrees with a plain version, in both calls" (
+  weather: Weather,
+  backup: Weather,
+  spans: Spans,
+  offset: time.Offset,
+  seed: u64,
+) {
+  main = Logged { first: weather.first, slots: plain.slots(weather.spells) }
+  cold: List<Spell> = each([], [:chilly(40, 90)])
+  spare = Logged {
+    first: main.first + backup.first / 4,
+    slots: plain.slots(backup.spells + cold + backup.spells),
+  }
+
+  block = Block {
+    name: "hill",
+    files: write_files("main", "hill", main, offset, seed),
+    spare_files: write_files("spare", "hill", spare, offset, seed),
+  }
+
+  Logged { first, slots } = plain.backed_up(main, spare)
+  whole = accumulate([block], offset)[0].outcome
+  if slots.is_empty() {
+    expect whole == :failed(:no_rows)
+    return
+  }
+
+  :counted(chill) = whole else panic("the block should have a total")
+  expect_agrees(chill, first, slots)
+  expect spare_runs(chill) == plain.spare_runs(main, spare, first, first + slots.size)
+
+  varieties = [Variety { name: "Early", requirement: 0.41 }]
+  seasons = spans.map(span => span.season())
+  :counted(history) = accumulate_by_season(
+    [Planting { block, varieties }],
+    offset,
+    seasons,
+  )[0].outcome else panic("the block should have its seasons")
+  for i, season in seasons {
+    outcome = history.seasons[i].outcome
+    expect_season_agrees(outcome, season, varieties, first, slots)
+    :counted(inside, _) = outcome else continue
+    (from, to) = (season.first.day_number() * 24, season.last.day_number() * 24 + 24)
+    expect spare_runs(inside) == plain.spare_runs(main, spare, from, to)
   }
 }

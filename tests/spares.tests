@@ -1,6 +1,9 @@
 // Calls the library on blocks that have spare files.
 
+import io
+import sim
 import system { FakeDisk }
+import tasks
 import time
 import /chill { accumulate, accumulate_by_season }
 import /src/blocks { Block, Planting, Problem }
@@ -217,4 +220,30 @@ test "a spare file can't be another block's too, whether main or spare" {
 test "a file that one block lists as both main and spare is a main one" {
   hill = write_block([broken()], [])
   expect chill_of(Block { ..hill, spare_files: hill.files }) == chill_of(hill)
+}
+
+test "a failing disk never has a spare reading stand in for a main one, or go unused" {
+  hill = write_block([broken()], [full("8.0")])
+  expected = chill_of(hill)
+  simulate(() => {
+    outcome = accumulate([hill], 0)[0].outcome
+    expect outcome == :counted(expected) or outcome is :failed(:unreadable(_, _))
+  })
+}
+
+// A call looks both paths up, then both again, and then opens each file. The spare's is the second.
+test "a spare file that's replaced during the call fails its block as a main one would" {
+  sim.set_max_delay(0ms)
+  hill = write_block([full()], [full("8.0")])
+  Fs.write_file("new.csv", "time,temp_c\n")
+  lookups = each(2..=4)
+  (reports, _) = tasks.all(
+    () => accumulate([hill], 0),
+    () => {
+      while FileInfo.stat.calls.size < lookups { _ = tasks.sleep(0s) }
+      io.rename("new.csv", "hill/spare/0.csv", durable: false)
+    },
+  )
+
+  expect reports[0].outcome == :failed(:replaced("hill/spare/0.csv"))
 }
