@@ -3,7 +3,8 @@
 A library for a grower's Rust app. It reads hourly temperature files for each block of an orchard,
 and accumulates chill portions with the two-stage dynamic model (Fishman, Erez and Couvillon, 1987).
 For each block it returns the running total by day, the gaps that it filled and the gaps that it
-refused. A second call does that for each season, and says when each variety had enough chill.
+refused. A second call does that for each season, and says when each variety had enough chill. In
+both, a spare logger's readings can stand in while a station is down.
 
 ## Try it
 Build the crate, and run the small caller in hosts/rust on the files in sample/, which has a folder
@@ -68,7 +69,11 @@ Add `stet_chill = { path = "dist/rust" }` to your dependencies.
 use stet_chill::{accumulate, stet, Block, Outcome, Problem};
 
 async fn show_chill() -> Result<(), Box<dyn std::error::Error>> {
-    let orchard = [Block { name: "hill".into(), files: vec!["sample/hill/station.csv".into()] }];
+    let orchard = [Block {
+        name: "hill".into(),
+        files: vec!["sample/hill/station.csv".into()],
+        spare_files: vec![],
+    }];
     for report in accumulate(&orchard, -480).await? {
         match report.outcome {
             Outcome::Counted(chill) => {
@@ -110,7 +115,11 @@ use stet_chill::{TimeDate, Variety, Verdict};
 
 async fn show_winters() -> Result<(), Box<dyn std::error::Error>> {
     let orchard = [Planting {
-        block: Block { name: "hill".into(), files: vec!["sample/hill/station.csv".into()] },
+        block: Block {
+            name: "hill".into(),
+            files: vec!["sample/hill/station.csv".into()],
+            spare_files: vec![],
+        },
         varieties: vec![Variety { name: "Mid".into(), requirement: 1.5 }],
     }];
     let winters = [2025, 2026].map(|year| Season {
@@ -165,6 +174,58 @@ The call also fails with a `BadRequest`, before any file is read, if there are n
 ends before it starts or has more than 366 days, a requirement isn't a finite number above zero, or
 one block lists a variety twice.
 
+## Use a spare logger
+In either call, a block may list `spare_files`, which have the same form as its main ones. An hour
+with no main reading takes the spare reading, if there is one, however short the outage. Gaps are
+filled or refused after that. A spare reading never replaces a main one, and the two may differ.
+
+The small caller takes them from a folder named `spare` inside the block's folder. Here's river from
+above, with a spare logger that has nine of its ten missing hours.
+
+    cargo run --quiet --manifest-path hosts/rust/Cargo.toml -- sample-with-spare -480
+
+```text
+river
+  2026-12-01   0.00
+  2026-12-02   1.08
+  2026-12-03   2.08
+  2026-12-04   3.09
+  spare 5 h from 2026-12-02 18:00
+  spare 4 h from 2026-12-03 00:00
+  filled 1 h from 2026-12-02 23:00, between 5.100 and 2.900 °C
+```
+
+In your app, `chill.spare` has each unbroken run of hours that were taken, in order of time. A season
+lists just the hours inside it.
+
+```rust
+use stet_chill::{accumulate, Block, Outcome};
+
+async fn show_spare_hours() -> Result<(), Box<dyn std::error::Error>> {
+    let path = |name| format!("sample-with-spare/river/{name}");
+    let orchard = [Block {
+        name: "river".into(),
+        files: vec![path("before-outage.csv"), path("after-outage.csv")],
+        spare_files: vec![path("spare/shed.csv")],
+    }];
+    for report in accumulate(&orchard, -480).await? {
+        match report.outcome {
+            Outcome::Counted(chill) => {
+                for run in &chill.spare {
+                    println!("{} took {} h from {}", report.block, run.hours, run.first);
+                }
+            }
+            Outcome::Failed(problem) => eprintln!("{}: {problem}", report.block),
+        }
+    }
+    Ok(())
+}
+```
+
+A block runs from the first row to the last of all its files, and may have only spare rows. A spare
+file that can't be used fails its block, even if no hour needed it, and so do two spare rows that
+differ for one hour. Like any file, a spare one can't be listed for two blocks.
+
 ## Station files
 A file is CSV with a row of headings. Other columns than these are ignored.
 
@@ -178,9 +239,9 @@ A file is CSV with a row of headings. Other columns than these are ignored.
 failure names the file and that line. That holds in every column, used or not, and in the headings.
 So a note of several lines is refused, and so is a bare ditto mark (`"`), which CSV writes as `""""`.
 
-A block's files and rows may be in any order and may overlap, if they agree. A block has one
-temperature for each hour, and two that differ fail it. To compare two stations, give each a block
-of its own.
+A block's files and rows may be in any order and may overlap, if they agree. Two main rows that
+differ for one hour fail the block, and so do two spare ones. To compare two stations, give each a
+block of its own.
 
 A run of up to six hours with no reading is filled along a straight line. A longer one is refused,
 and adds no chill.

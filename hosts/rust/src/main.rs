@@ -1,4 +1,5 @@
 //! Prints the chill of an orchard whose folder has a folder of CSV files for each block.
+//! A block's folder may have a folder named `spare`, with a spare logger's files.
 
 use std::error::Error;
 use std::fmt::Display;
@@ -100,12 +101,8 @@ async fn report(
     let mut orchard = Vec::new();
     for path in folders {
         let name = to_text(path.strip_prefix(folder)?)?;
-        match find_station_files(&path) {
-            Ok(files) => orchard.push(Block {
-                name,
-                files,
-                spare_files: Vec::new(),
-            }),
+        match find_block(&name, &path) {
+            Ok(block) => orchard.push(block),
             Err(problem) => print_failure(&name, &problem),
         }
     }
@@ -142,10 +139,14 @@ fn plant(block: Block, options: &Options) -> Planting {
     Planting { block, varieties }
 }
 
-/// Includes anything that can't be looked up, since it may be a block on a disk that's missing.
+/// Includes anything that can't be looked up, since it may be a folder on a disk that's missing.
+fn may_be_folder(path: &Path) -> bool {
+    fs::metadata(path).map_or(true, |found| found.is_dir())
+}
+
 fn find_block_folders(folder: &Path) -> Result<Vec<PathBuf>, String> {
     let mut paths = list(folder)?;
-    paths.retain(|path| fs::metadata(path).map_or(true, |found| found.is_dir()));
+    paths.retain(|path| may_be_folder(path));
     if paths.is_empty() {
         return Err(format!(
             "{} has no folders of station files",
@@ -155,8 +156,22 @@ fn find_block_folders(folder: &Path) -> Result<Vec<PathBuf>, String> {
     Ok(paths)
 }
 
-fn find_station_files(block: &Path) -> Result<Vec<String>, String> {
-    list(block)?
+fn find_block(name: &str, folder: &Path) -> Result<Block, String> {
+    let (paths, spare) = (list(folder)?, folder.join("spare"));
+    let spare_paths = if paths.contains(&spare) && may_be_folder(&spare) {
+        list(&spare)?
+    } else {
+        Vec::new()
+    };
+    Ok(Block {
+        name: name.into(),
+        files: station_files(&paths)?,
+        spare_files: station_files(&spare_paths)?,
+    })
+}
+
+fn station_files(paths: &[PathBuf]) -> Result<Vec<String>, String> {
+    paths
         .iter()
         .filter(|path| {
             path.extension()
@@ -191,6 +206,9 @@ fn print_chill(heading: &str, chill: &Chill) {
             0 => println!("  {} {:6.2}", day.date, day.portions),
             hours => println!("  {} {:6.2}  ({hours} h missing)", day.date, day.portions),
         }
+    }
+    for run in &chill.spare {
+        println!("  spare {} h from {}", run.hours, run.first);
     }
     for gap in &chill.filled {
         let hours = gap.temperatures.len();

@@ -235,3 +235,90 @@ river, 2026-12-01 to 2026-12-01
     let errors = String::from_utf8(output.stderr).unwrap();
     assert!(errors.starts_with("hill has no total: "), "{errors}");
 }
+
+// The totals were checked against a separate calculation of the published equations.
+#[test]
+fn prints_the_hours_that_were_taken_from_spare_files() {
+    let sample = format!("{SAMPLE}-with-spare");
+    let output = run(&[&sample, "-480"]);
+    assert!(output.status.success());
+    assert_eq!(
+        String::from_utf8(output.stdout).unwrap(),
+        "\
+river
+  2026-12-01   0.00
+  2026-12-02   1.08
+  2026-12-03   2.08
+  2026-12-04   3.09
+  spare 5 h from 2026-12-02 18:00
+  spare 4 h from 2026-12-03 00:00
+  filled 1 h from 2026-12-02 23:00, between 5.100 and 2.900 °C
+"
+    );
+
+    let output = run(&[&sample, "-480", "--season", "2026-12-03", "2026-12-04"]);
+    assert!(output.status.success());
+    assert_eq!(
+        String::from_utf8(output.stdout).unwrap(),
+        "\
+river, 2026-12-03 to 2026-12-04
+  2026-12-03   0.00
+  2026-12-04   1.08
+  spare 4 h from 2026-12-03 00:00
+"
+    );
+}
+
+#[test]
+fn spare_files_are_the_station_files_in_a_folder_named_spare() {
+    let files = [
+        ("hill/spare/a.CSV", "2026-12-01 00:00,4\n"),
+        ("hill/spare/notes.txt", "not a station's file\n"),
+        ("hill/old/a.csv", "2026-12-01 01:00,4\n"),
+        ("river/a.csv", "2026-12-01 00:00,4\n"),
+        ("river/spare", "2026-12-01 01:00,4\n"),
+    ];
+    let output = run_on("spare", &files, "0");
+    assert!(output.status.success());
+    assert_eq!(
+        String::from_utf8(output.stdout).unwrap(),
+        "\
+hill
+  2026-12-01   0.00
+  spare 1 h from 2026-12-01 00:00
+river
+  2026-12-01   0.00
+"
+    );
+}
+
+#[cfg(unix)]
+#[test]
+fn a_block_whose_spare_folder_cannot_be_reached_is_named() {
+    let row = "2026-12-01 00:00,4\n";
+    let folder = write_orchard("lost-spare", &[("hill/a.csv", row), ("river/a.csv", row)]);
+    std::os::unix::fs::symlink("unmounted/shed", folder.join("hill/spare")).unwrap();
+    let output = run(&[folder.to_str().unwrap(), "0"]);
+    fs::remove_dir_all(folder).unwrap();
+
+    assert_eq!(output.status.code(), Some(1));
+    assert_eq!(output.stdout, b"river\n  2026-12-01   0.00\n");
+    let errors = String::from_utf8(output.stderr).unwrap();
+    assert!(errors.starts_with("hill has no total: "), "{errors}");
+    assert!(errors.contains("hill/spare"), "{errors}");
+}
+
+#[cfg(unix)]
+#[test]
+fn two_blocks_cannot_share_a_spare_folder() {
+    let row = "2026-12-01 00:00,4\n";
+    let folder = write_orchard("shared", &[("hill/spare/a.csv", row), ("river/a.csv", row)]);
+    std::os::unix::fs::symlink("../hill/spare", folder.join("river/spare")).unwrap();
+    let output = run(&[folder.to_str().unwrap(), "0"]);
+    fs::remove_dir_all(folder).unwrap();
+
+    assert_eq!(output.status.code(), Some(1));
+    assert!(output.stdout.is_empty());
+    let errors = String::from_utf8(output.stderr).unwrap();
+    assert!(errors.contains("for both hill and river"), "{errors}");
+}
