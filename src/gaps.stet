@@ -46,6 +46,11 @@ pub fn fill(record: Record) -> Series {
   claim every gap in result.filled { is_filled_from(gap, readings) }
   claim every gap in result.filled { is_straight(gap) }
 
+  // **A filled hour isn't spare.**
+  claim every used in result.temperatures {
+    if used.is_spare { readings.has(used) }
+  }
+
   // **Every gap is reported.**
   claim every i in 1..readings.size {
     is_reported(readings[i - 1], readings[i], result.filled, result.refused)
@@ -119,7 +124,9 @@ fn bridge(before: Reading, after: Reading) -> FilledGap {
 fn FilledGap.readings(self) -> List<Reading> {
   claim result.size == @temperatures.size
   claim every i, reading in result {
-    reading.hour == @first.number() + i and reading.celsius == @temperatures[i]
+    reading.hour == @first.number() + i
+      and reading.celsius == @temperatures[i]
+      and not reading.is_spare
   }
 
   List.filled_by(@temperatures.size, i => Reading {

@@ -73,7 +73,7 @@ pub fn merge(entries: [Entry]) -> Record? fails Conflict {
 }
 
 spec fn gives(entry: Entry, reading: Reading) -> Bool {
-  entry.row.hour == reading.hour and entry.row.celsius == reading.celsius
+  entry.row.hour == reading.hour and entry.row.celsius == reading.celsius and not reading.is_spare
 }
 
 spec fn is_kept(entry: Entry, readings: [Reading]) -> Bool {

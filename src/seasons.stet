@@ -51,6 +51,16 @@ pub fn accumulate(record: Record, seasons: [Season], varieties: [Variety]) -> Hi
       == not any reading in record.readings { is_in(reading.hour, report.season) }
   }
 
+  // **A season lists an hour as spare just when it's inside, and has a spare reading.**
+  claim every report in result.seasons {
+    if report.outcome is :counted(chill, _) {
+      spares.are_unbroken(chill.spare) and every hour: Int {
+        spares.is_listed(hour, chill.spare)
+          == (is_in(hour, report.season) and spares.has_spare(hour, record.readings))
+      }
+    }
+  }
+
   // **Each variety's tally counts its own verdicts.**
   claim result.tallies.size == varieties.size
   claim every i, counts in result.tallies {
@@ -94,6 +104,13 @@ fn count(whole: Series, season: Season, varieties: [Variety]) -> SeasonOutcome {
       and chill.refused == inside.refused
       and totals.are_the_days(chill.days, start, end, running)
       and every day in chill.days { totals.shows_its_total(day, running) }
+  }
+
+  claim if result is :counted(chill, _) {
+    spares.are_unbroken(chill.spare) and every hour: Int {
+      spares.is_listed(hour, chill.spare)
+        == (is_in(hour, season) and spares.has_spare(hour, whole.temperatures))
+    }
   }
 
   // **Never decreases.**

@@ -46,6 +46,13 @@ pub fn accumulate(record: Record) -> Chill {
   // The gaps that are reported are those that `fill` makes its claims about.
   claim result.filled == gaps.fill(record).filled and result.refused == gaps.fill(record).refused
 
+  // **An hour is listed as spare just when it has a spare reading.**
+  claim every hour: Int {
+    spares.is_listed(hour, result.spare) == spares.has_spare(hour, record.readings)
+  }
+
+  claim spares.are_unbroken(result.spare)
+
   series = gaps.fill(record)
   Chill {
     days: by_day(by_hour(series.temperatures), record.first, record.last),
