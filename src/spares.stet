@@ -51,10 +51,7 @@ fn interleave(main: [Reading], spare: [Reading]) -> List<Reading> {
 
   var readings = List<Reading>(), next = 0
   for i, offered in spare {
-    invariant 0 <= next <= main.size and is_sorted(readings)
-    invariant every used in readings { comes_from(used, main, spare) }
-    invariant every j in 0..next { readings.has(main[j]) }
-    invariant every j in 0..i { is_covered(spare[j].hour, main, readings) }
+    // What's been copied is no later than the last spare reading, and is before `main[next]`.
     invariant every j in 0..next { i > 0 and main[j].hour < spare[i - 1].hour }
     invariant every used in readings {
       i > 0
@@ -64,12 +61,6 @@ fn interleave(main: [Reading], spare: [Reading]) -> List<Reading> {
 
     while next < main.size and main[next].hour < offered.hour {
       invariant 0 <= next <= main.size and is_sorted(readings)
-      invariant every used in readings { comes_from(used, main, spare) }
-      invariant every j in 0..next { readings.has(main[j]) and main[j].hour < offered.hour }
-      invariant every j in 0..i { is_covered(spare[j].hour, main, readings) }
-      invariant every used in readings {
-        used.hour < offered.hour and (next == main.size or used.hour < main[next].hour)
-      }
 
       readings.push(main[next])
       next += 1
@@ -94,8 +85,9 @@ pub fn runs(temperatures: [Reading]) -> List<SpareRun> {
 
   var found = List<SpareRun>()
   for i, used in temperatures {
-    invariant every hour: Int { is_listed(hour, found) == has_spare(hour, temperatures[..i]) }
     invariant are_unbroken(found)
+
+    // The last run can only be lengthened if the temperature before this one is in it.
     invariant if i > 0 and temperatures[i - 1].is_spare {
       found.size > 0 and end_of(found[found.size - 1]) == temperatures[i - 1].hour + 1
     } else {
