@@ -195,8 +195,8 @@ river
   filled 1 h from 2026-12-02 23:00, between 5.100 and 2.900 °C
 ```
 
-In your app, `chill.spare` has each unbroken run of hours that were taken, in order of time. A season
-lists just the hours inside it.
+In your app, `chill.spare` has each unbroken run of hours that were taken, in order of time. A
+season lists just the hours inside it.
 
 ```rust
 use stet_chill::{accumulate, Block, Outcome};
@@ -276,8 +276,8 @@ the same way.
 
 **From the files to the days**
 - Every file of a block is read and parsed under that block's name, and every row that the parser
-  returns is merged. Merging neither drops a reading nor makes one up, and it fails just when two
-  rows give different temperatures for one hour.
+  returns is merged, the main rows apart from the spare ones. Merging neither drops a reading nor
+  makes one up, and it fails just when two of those rows give different temperatures for one hour.
 - Every time is read with the offset that the app passed, and goes to the nearest hour on that
   clock. This starts from the date, time and offset that Stet's ISO 8601 parser finds in the cell.
 - Every day from the first row's to the last's, or of a season with data, is listed, with its date,
@@ -286,6 +286,16 @@ the same way.
 - No step of the model lowers the portions, and no day's total is below that of the day before. This
   relies on two checks at run time: that the first stage is finite, and that the share of it that's
   banked is from 0 to 1. A test tries them at every possible temperature.
+
+**Spare files**
+- Before gaps are filled, each hour has its main reading, or else its spare one if there is one. So
+  a spare reading never takes the place of a main one.
+- A block runs from the first row to the last of all its files, main or spare.
+- An hour is listed as spare just when its temperature is a spare reading, and by a season just when
+  it's inside too. The runs are in order of time, and an unbroken run is listed as one.
+- A block with no spare rows is counted from just what its main files gave.
+- What's said here of readings includes the spare ones that were taken, and what's said of a block's
+  files and paths includes its spare ones.
 
 **Seasons**
 - A season's answer depends only on the block's record, that season and the block's varieties. The
@@ -333,9 +343,10 @@ the same way.
 - That a replaced file does reach the app as `Replaced`, at whatever stage it's noticed, and that it
   changes no other block's report.
 - The wording of a failure, and the file, line, season or variety that it names. That a block fails
-  with the same problem in both calls.
-- The Rust caller, real files and links, awaiting and canceling, calls on several threads, and
-  what's reported when the disk fails.
+  with the same problem in both calls, and which it gets if it has several.
+- The Rust caller and its `spare` folder, real files and links, awaiting and canceling, calls on
+  several threads, and what's reported when the disk fails.
 
 A hundred blocks with 30 years of hours each (530 MB) took 4 to 7 seconds. Asking for 30
-winters and five varieties from such files takes about 2% more work.
+winters and five varieties from such files takes about 2% more work. With a spare file as long for
+each block, a call took about twice the time.
