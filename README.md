@@ -255,13 +255,22 @@ and adds no chill.
   requirement, count by season.
 - **A copy of another block's file isn't looked for,** and counts for both blocks. To guard against
   that, give your files a `block` column.
-- **A file that's cut short within its last temperature can give one wrong reading,** with no
-  warning, since a last line with no line break counts. 12.5 could be read as 1, or -9999 as -9.
+- **A file that's cut short within its last cell can give one wrong reading,** with no warning,
+  since a last line with no line break counts. 12.5 could be read as 1, or -9999 as -9, and a time
+  that loses its offset goes to another hour. That reading can split a long gap into two that are
+  filled, and so change a verdict.
 
 ## What's proved, and what's tested
-These are proved, for every input. Most are about the blocks that get a total: that a block with
-good files does get one is only tested. Both calls read files, fill gaps and keep blocks apart in
-the same way.
+The rules from "Gaps" to "Calling again" are proved for every input. Both calls read files, fill
+gaps and keep blocks apart in the same way. The rules depend on three things that are only tested:
+- **That the portions are the right numbers.** The proofs say which temperatures are counted and
+  that the total never falls, but not how much an hour adds. So a verdict is proved to agree with
+  the total, and the total itself is tested.
+- **That a file's text is read correctly.** The proofs start from the rows that were found in it.
+- **That a block with good files gets a total.** Most of the rules are about a block that does.
+
+Unless a rule tells main from spare, a block's files include its spare ones, and its readings
+include the spare ones that were taken.
 
 **Gaps**
 - An interpolated temperature is in a gap of at most six hours. It lies between the readings on
@@ -275,33 +284,31 @@ the same way.
   never both. That includes blank rows at either end.
 
 **From the files to the days**
-- Every file of a block is read and parsed under that block's name, and every row that the parser
-  returns is merged, the main rows apart from the spare ones. Merging neither drops a reading nor
-  makes one up, and it fails just when two of those rows give different temperatures for one hour.
-- Every time is read with the offset that the app passed, and goes to the nearest hour on that
-  clock. This starts from the date, time and offset that Stet's ISO 8601 parser finds in the cell.
-- Every day from the first row's to the last's, or of a season with data, is listed, with its date,
-  its missing hours and the last hourly total that was reached by its end.
+- A block gets a total only if every one of its files was read.
+- The rows of all its main files are joined, and so are those of all its spare ones. Joining neither
+  drops a reading nor makes one up, and fails just when two readings differ for one hour.
+- Every time goes to the nearest hour on the orchard's clock, by the offset that the app passed.
+- Every day from the first row to the last is listed, as is every day of a season with data. Each
+  has its date, its missing hours and the running total at its end.
 - The model is run once for each temperature that counts, in order of time.
-- No step of the model lowers the portions, and no day's total is below that of the day before. This
-  relies on two checks at run time: that the first stage is finite, and that the share of it that's
-  banked is from 0 to 1. A test tries them at every possible temperature.
+- The total never falls, from one hour to the next or one day to the next. This relies on two checks
+  of the model's arithmetic, which run on every call and would stop it if they failed. A test tries
+  them at every possible temperature.
 
 **Spare files**
 - Before gaps are filled, each hour has its main reading, or else its spare one if there is one. So
   a spare reading never takes the place of a main one.
 - A block runs from the first row to the last of all its files, main or spare.
-- An hour is listed as spare just when its temperature is a spare reading, and by a season just when
-  it's inside too. The runs are in order of time, and an unbroken run is listed as one.
-- A block with no spare rows is counted from just what its main files gave.
-- What's said here of readings includes the spare ones that were taken, and what's said of a block's
-  files and paths includes its spare ones.
+- An hour is listed as spare just when its temperature is a spare reading. A season lists just those
+  inside it. The runs are in order of time, and an unbroken run is listed as one.
+- A block with no spare rows is counted from its main files alone.
 
 **Seasons**
-- A season's answer depends only on the block's record, that season and the block's varieties. The
+- A season's answer depends only on the block's rows, that season and the block's varieties. The
   answers follow the order of the blocks, seasons and varieties.
 - A season's totals come from just the temperatures of its own hours, once gaps have been filled
-  from all of the block's rows. It lists, whole, just the filled gaps that have an hour inside it.
+  from all of the block's rows.
+- A season lists a filled gap just when some hour of it is inside, and then lists the whole gap.
 - Each hour of a season with data has one temperature or is in one refused gap, and never both. The
   refused gaps lie inside the season, and an unbroken run of missing hours is one gap.
 - A season has no data just when it has no reading.
@@ -315,33 +322,33 @@ the same way.
 - Each variety's tally counts its own verdicts, and the seasons without data.
 
 **Keeping blocks apart**
-- A block's total comes from a function that's given that block alone, and reads only its paths.
-- A call gives no reports if two blocks have the same name or list the same path. Two blocks get
-  totals only if all their paths were looked up, and led to different files. That check refuses no
-  other list of blocks.
-- A file is read only if, once it's open, it's still the one that was looked up. So a file that's
-  moved or linked during the call can't count for two blocks.
+- A block's total comes only from the files that are listed for it. That each path reaches the
+  operating system as it was written is only tested.
+- A call gives no reports if two blocks have the same name or list the same path. Nor do two blocks
+  both get totals if their paths lead to one file. Blocks with different names and files pass this
+  check.
+- A file is read only if it's still the one that the call first found at its path. So a file
+  that's moved or linked during the call can't count for two blocks.
 - Files are told apart by their device and inode numbers, and not by what's in them. A copy of
   another block's file isn't noticed, unless it has a `block` column. Nor is a new file that takes
   over both the path and the inode of one that's removed during the call.
 
 **Calling again**
-- A block fails with `Replaced` only for one of its own paths, and only if the system gave two
-  different identities for that path during the call. So a file that's just missing or forbidden
-  never gets it.
+- A block fails with `Replaced` only for one of its own paths, and only if the call found a file
+  there that it hadn't found at first. So a file that stays missing never gets it.
 
 **Only tested**
-- Splitting a file into rows and cells, skipping empty rows, reading a temperature, pairing it with
-  its row's time, and refusing a row that names another block.
+- Splitting a file into rows and cells, finding its columns, skipping empty rows, reading a time and
+  a temperature from each row, and refusing a row that names another block.
 - That each line is a row of its own, so that no note hides a reading. Generated files have quotes
   in the headings and the rows, and have to give every row or fail at the first line that's wrong.
-- How a gap's date and hour of the day stand for its first hour, which the proofs take as given.
+- Turning a count of hours into the date and time shown for a gap, a spare run or a verdict.
 - The value of each hour's total, that a season starts from zero with an empty first stage, and that
   the first stage starts again after a refused gap. Generated orchards are written to files, and
   their reports and seasons are compared with a plain version of the published equations, but not
   with another chill calculator.
-- That a replaced file does reach the app as `Replaced`, at whatever stage it's noticed, and that it
-  changes no other block's report.
+- That a file that's found to be replaced is always reported as `Replaced`, and changes no other
+  block's report.
 - The wording of a failure, and the file, line, season or variety that it names. That a block fails
   with the same problem in both calls, and which it gets if it has several.
 - The Rust caller and its `spare` folder, real files and links, awaiting and canceling, calls on
