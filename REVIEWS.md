@@ -50,3 +50,61 @@ These follow README.md or NOTES.md, but could hurt a grower. The worst is first.
    were hidden that way were filled as 6 °C. It takes a file with mixed line ends.
 7. **The small caller passes over other folders in a block's without a word,** even one named
    `Spare`. The hours that they'd have covered are reported as gaps.
+
+## 2027-01-07, a second review, at 2af7cad
+One more bug, in the small caller, which takes two mistakes at once. None new in the library, and no
+panic. The code hasn't changed since the review above, so its bug and its seven gaps are still open.
+
+**Tried,** on a release build, through the small caller and a Rust caller that isn't committed:
+- Awaiting: 3,000 calls at once on four threads, a new thread for every poll, 2,000 calls dropped
+  after up to 24 polls, pauses of 25 s, and a thread with a 16 KB stack. Every answer matched that
+  of a call alone. Dropped and repeated calls leaked no memory or open files.
+- Limits on memory and on open files, and offsets, dates and requirements that are out of range.
+  Each gave an error or failed its block, and none gave a wrong total.
+- About 55 times, mostly near misses of ISO 8601, and 20 spellings of a path, such as `..` after a
+  link. Files that were joined, padded with NULs, empty or in UTF-16, and the line that's named.
+- The small caller's folders: hidden, misplaced, linked and not UTF-8, and two faults together.
+- A 30-year file while it was added to or rewritten, 20,000 columns, and 1,000 overlapping seasons.
+
+The offset, the full file and Mid are as above. "The broken file" is the full one without the ten
+rows from 2026-12-02 00:00 to 09:00.
+
+### Bug: the small caller counts river's readings for hill, if river has a fault of its own
+- **Input:** `o/hill/a.csv` is the broken file, and `o/river/a.csv` is the full one. `o/hill/spare`
+  is a link to `../river`, and `o/river/spare` is a link that leads nowhere, as to a card that's
+  been taken out. Run `chill-report o 0 --season 2026-12-01 2026-12-03 --variety hill Mid 1.5`.
+- **Right answer:** no total for hill from river's file. SPEC.md says "Readings from one block are
+  never used in another block's total", and NOTES.md that the call fails if two blocks list a file.
+  Without river's dead link, it does: `o/river/a.csv is listed for both hill and river`. From its
+  own file alone, hill has 0.98 and Mid is unsure.
+- **What it did:** it gave hill 1.96, `spare 10 h from 2026-12-02 00:00`, and `Mid: met at
+  2026-12-03 08:00, with 0 h missing before it`. It exited with 1, but its only complaint was
+  `river has no total: o/river/spare: No such file or directory`. Without seasons it gives 1.96 too.
+- **Another way in,** with no spare folders: `o/hill/b.csv` is a hard link to river's file, and
+  river also has a `.csv` file whose name isn't UTF-8. Hill gets 1.96, with no spare hours or gaps.
+
+### For the owner to decide
+These follow README.md or NOTES.md, but could hurt a grower. The worst is first.
+
+8. **A broken sensor or the wrong unit gives a firm verdict, with no warning.** Any number from -90
+   to 60 is a reading, and a winter in Fahrenheit can fit in that range.
+   - The broken file, with a spare that says 42.8 (6 °C in °F) for all 72 hours, makes Mid short by
+     0.54. With no spare it's unsure, and with the spare in °C it's met.
+   - A main sensor that's stuck at -40 from 2026-12-02 makes Mid short by 1.50, though the full file
+     is its spare. With `NA` in those rows, it's met.
+9. **A sync that rewrites a file in place isn't `Replaced`, and the total stops early.** While a
+   30-year file was being rewritten over and over, only 6 of 25 runs gave its 9170.70. At least 10
+   gave less with no failure, one of them 348.85. Without seasons, the only sign is the last day's
+   date.
+10. **A time written with a dash, as `2026-12-01 05-00`, is taken as UTC,** since `-00` is read as
+    an offset. At offset -480, the full file written that way moves eight hours earlier, and starts
+    on 2026-11-30. `05-30` is refused, but hourly rows never show that. An hour's span, such as
+    `05:00-06:00`, is also read as a time and an offset, and goes to 11:00 at offset 0.
+11. **One blank row with a placeholder date costs about 60 MB a block,** without seasons. With
+    `0001-01-01T00:00:00,` added to the full file, every day since the year 1 is listed. A hundred
+    such blocks took the small caller 27 s and 5.8 GB. By season they took under 0.1 s.
+12. **The small caller trips over stray names,** though it says so. A Mac's hidden `._a.csv` fails
+    its block, a `.git` folder is a block that fails, and one block folder whose name isn't UTF-8
+    stops every block's total.
+13. **A near miss prints as `short by 0.00`.** The full file shows a total of 1.96, and a variety
+    that needs 1.96 gets that line, since the total is compared unrounded.
