@@ -1,0 +1,84 @@
+// Lists one file for hill, as a main file and as a spare one, and reads it in both calls.
+
+import csv
+import system { FakeDisk }
+import time
+import /chill { accumulate, accumulate_by_season }
+import /src/blocks { Block, Planting }
+import /src/seasons { Season }
+import /src/totals { Chill }
+
+with Fs, Disk, FileInfo, FileControl = FakeDisk.new()
+
+// Returns hill's days or its problem, which have to be the same however the file is used.
+fn answer(contents: List<u8>, offset: time.Offset = 0) -> Text {
+  Fs.files["a.csv"] = contents
+  main = Block { name: "hill", files: ["a.csv"] }
+  spare = Block { name: "hill", files: [], spare_files: ["a.csv"] }
+  given = whole_answer(main, offset)
+  expect whole_answer(spare, offset) == given
+  expect season_answer(main, offset) == given and season_answer(spare, offset) == given
+  given
+}
+
+fn whole_answer(block: Block, offset: time.Offset) -> Text {
+  match accumulate([block], offset)[0].outcome {
+    :counted(chill) => summary(chill)
+    :failed(problem) => "{problem}"
+  }
+}
+
+fn season_answer(block: Block, offset: time.Offset) -> Text {
+  season = Season {
+    first: time.Date.parse("2026-12-01") else panic("the date is valid"),
+    last: time.Date.parse("2026-12-03") else panic("the date is valid"),
+  }
+
+  match accumulate_by_season([Planting { block, varieties: [] }], offset, [season])[0].outcome {
+    :counted(history) => match history.seasons[0].outcome {
+      :counted(chill, _) => summary(chill)
+      :no_data => "no data"
+    }
+    :failed(problem) => "{problem}"
+  }
+}
+
+fn summary(chill: Chill) -> Text {
+  days = chill.days.map(day => day.portions.to_fixed(2)).join(" ")
+  "{days} from {chill.days[0].date}, {chill.filled.size + chill.refused.size} gaps"
+}
+
+const three_days = "0.00 0.98 1.96 from 2026-12-01, 0 gaps"
+
+// The headings, and then a row at 6 °C for each of the 72 hours from 2026-12-01 00:00.
+fn full_lines() -> List<Text> {
+  rows = List.filled_by(72, hour => "2026-12-0{hour / 24 + 1} {(hour % 24).zero_pad(2)}:00,6.0")
+  ["time,temp_c"] + rows
+}
+
+// The full file, with a first column that has the same cell in every row.
+fn with_column(heading: List<u8>, cell: Text) -> List<u8> {
+  concat([heading, ",", full_lines().join("\n{cell},"), "\n"])
+}
+
+test "an invisible character in the block heading doesn't let another block's rows count" {
+  heading = each(
+    concat(["\u{feff}\u{feff}block"]),
+    concat(["block\u{200b}"]),
+    concat(["block", [0xa0]]),
+    concat(["BLO\u{ad}CK"]),
+  )
+  expect answer(with_column(heading, "river"))
+    == "a.csv:2: the row belongs to another block, \"river\""
+  expect answer(with_column(heading, "hill")) == three_days
+}
+
+test "a column whose heading is spelled another way is ignored" {
+  heading = each(concat(["block_id"]), concat(["sub block"]), concat(["dew ", [0xb0], "C"]))
+  expect answer(with_column(heading, "river")) == three_days
+}
+
+test "two block columns are refused, even if one has an invisible character" {
+  expect answer(with_column(concat(["block,block\u{200b}"]), "hill,hill"))
+    == "a.csv:1: {csv.ErrorKind.duplicate_column.message()}"
+}
