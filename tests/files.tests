@@ -82,3 +82,51 @@ test "two block columns are refused, even if one has an invisible character" {
   expect answer(with_column(concat(["block,block\u{200b}"]), "hill,hill"))
     == "a.csv:1: {csv.ErrorKind.duplicate_column.message()}"
 }
+
+// Something that isn't visible ASCII. A byte may make UTF-8 with its neighbors, or may not.
+type Hidden = low(Low) | high(High) | mark | zero_width | char(Char)
+type Low = u8 where it <= ' ' and it != '\r' and it != '\n'
+type High = u8 where it >= 0x7f
+
+fn Hidden.bytes(self) -> List<u8> {
+  match self {
+    :low(byte) => [byte]
+    :high(byte) => [byte]
+    :mark => concat(["\u{feff}"])
+    :zero_width => concat(["\u{200b}"])
+    :char(c) => concat([if Int(c) > 0x7f { "{c}" } else { " " }])
+  }
+}
+
+// Each hidden thing goes before one of the word's letters, or after the last.
+fn disguised(word: Text, capitals: u8, hidden: List<(u8, Hidden)>) -> List<u8> {
+  var heading = List<u8>()
+  for i in 0..=word.size {
+    for (at, thing) in hidden {
+      if Int(at) % (word.size + 1) == i { heading.extend(thing.bytes()) }
+    }
+
+    letter = word.slice(i, i + 1) else break
+    heading.extend(if (capitals >> i) & 1 == 1 { letter.upper_ascii() } else { letter })
+  }
+
+  heading
+}
+
+test "a heading that shows as block guards its file, whatever is hidden in it" (
+  capitals: u8,
+  hidden: List<(u8, Hidden)>,
+) {
+  heading = disguised("block", capitals, hidden)
+  expect answer(with_column(heading, "river"))
+    == "a.csv:2: the row belongs to another block, \"river\""
+  expect answer(with_column(heading, "hill")) == three_days
+}
+
+test "a heading that shows as anything else guards nothing" (
+  capitals: u8,
+  hidden: List<(u8, Hidden)>,
+) {
+  word = each("", "bloc", "blcok", "blocks", "block2", "!block", "blo~ck")
+  expect answer(with_column(disguised(word, capitals, hidden), "river")) == three_days
+}
