@@ -55,7 +55,8 @@
 - Headings may be in any case, and any kind of space around a heading or a cell is ignored. A
   block's name has to match exactly.
 - Files are read as UTF-8. In another encoding, a block's name with an accent doesn't match, and a
-  heading with a no-break space isn't recognized.
+  `time` or `temp_c` heading with a no-break space isn't recognized.
+- Spaces aren't visible characters, so `b lock` heads the `block` column too.
 - Quotes have to be as standard CSV has them, even in a column that isn't used. So `6" snow`, or a
   space outside a quoted cell, fails the block.
 - A line ends with LF or CRLF. A CR alone fails the block, unless it's inside a quoted cell, where

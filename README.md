@@ -235,6 +235,9 @@ A file is CSV with a row of headings. Other columns than these are ignored.
 | `temp_c` | Degrees Celsius, from -90 to 60. An empty cell, `NA`, `N/A`, `NaN`, `-999` or `-9999` means no reading. |
 | `block` | Optional. If it's there, every row has to name the block that the file is listed for. |
 
+A heading is the `block` column if its visible ASCII characters spell `block`, in any case.
+Everything else in it is ignored, even bytes that aren't UTF-8.
+
 **A row is one line.** A quote that isn't closed on the line where it opens fails the block, and the
 failure names the file and that line. That holds in every column, used or not, and in the headings.
 So a note of several lines is refused, and so is a bare ditto mark (`"`), which CSV writes as `""""`.
@@ -254,7 +257,7 @@ and adds no chill.
 - **`accumulate` counts from a block's first row to its last.** To compare a total with a variety's
   requirement, count by season.
 - **A copy of another block's file isn't looked for,** and counts for both blocks. To guard against
-  that, give your files a `block` column.
+  that, give your files a `block` column. Another spelling, such as `block_id`, guards nothing.
 - **A file that's cut short within its last cell can give one wrong reading,** with no warning,
   since a last line with no line break counts. 12.5 could be read as 1, or -9999 as -9, and a time
   that loses its offset goes to another hour. That reading can split a long gap into two that are

@@ -44,12 +44,7 @@ pub fn parse(text: Str, block: Str, utc_offset_minutes: time.Offset) -> List<Row
 
   // A named reader would refuse any repeated heading, even that of a column which isn't used.
   var reader = csv.reader(text, ','), rows = List<Row>()
-  headings = if next_row(edit reader) {
-    reader.row.map(cell => unicode.trim(cell).lower_ascii())
-  } else {
-    []
-  }
-
+  headings = if next_row(edit reader) { reader.row.map(cell => column_name(cell)) } else { [] }
   columns = find_columns(headings, reader.line)
 
   while next_row(edit reader) {
@@ -91,6 +86,13 @@ fn next_row(edit reader: csv.Reader) -> Bool fails BadLine {
 
 fn bad_csv(line: Size, kind: csv.ErrorKind) -> BadLine {
   BadLine { line, fault: :bad_csv("{kind.message()}") }
+}
+
+// The block column is known by its visible ASCII alone. It's optional, so missing it wouldn't fail
+// the file, and would let another block's rows in.
+fn column_name(heading: Str) -> Text {
+  visible = heading.bytes.filter(byte => byte is '!'..='~')
+  if visible.equals_no_case_ascii("block") { "block" } else { unicode.trim(heading).lower_ascii() }
 }
 
 // Where each column that's used is in a row.
