@@ -39,6 +39,13 @@ export fn accumulate(orchard: [Block], utc_offset_minutes: time.Offset) waits ->
     }
   }
 
+  // **Even a block that fails has its files checked** against every other block's.
+  claim if succeeds {
+    last check_separate(checked) returned _
+      and checked.size == orchard.size
+      and every i, listing in checked { lists(listing, orchard[i]) }
+  }
+
   // **The files that are read are the ones that were found apart.**
   claim before blocks.count(listing, _) {
     last check_separate(checked) returned _ and checked.has(listing)
@@ -112,6 +119,13 @@ export fn accumulate_by_season(
           }
       }
     }
+  }
+
+  // **Even a block that fails has its files checked** against every other block's.
+  claim if succeeds {
+    last check_separate(checked) returned _
+      and checked.size == orchard.size
+      and every i, listing in checked { lists(listing, orchard[i].block) }
   }
 
   // **The files that are read are the ones that were found apart.**

@@ -247,3 +247,14 @@ test "a spare file that's replaced during the call fails its block as a main one
 
   expect reports[0].outcome == :failed(:replaced("hill/spare/0.csv"))
 }
+
+test "a file can't be shared even with a block that would fail" {
+  river = write_block([full(), "noon,7\n"], [], "river")
+  faulty = each(river, Block { ..river, files: ["lost.csv", "river/0.csv"] })
+  hill = Block { ..write_block([broken()], []), spare_files: ["./river/0.csv"] }
+  orchard = each([hill, faulty], [faulty, hill])
+  expect accumulate(orchard, 0) fails Mixup.shared_file(_, _, _)
+  expect accumulate_by_season(orchard.map(planted), 0, [december(1, 3)]) fails Mixup.shared_file(
+    _, _, _,
+  )
+}

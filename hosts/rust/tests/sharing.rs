@@ -4,7 +4,7 @@
 use std::ffi::OsStr;
 use std::fs;
 use std::os::unix::ffi::OsStrExt;
-use std::os::unix::fs::symlink;
+use std::os::unix::fs::{symlink, PermissionsExt};
 use std::path::{Path, PathBuf};
 use std::process::{Command, Output};
 
@@ -36,6 +36,9 @@ fn run_both_ways(folder: PathBuf) -> [Output; 2] {
             .output()
             .unwrap()
     });
+    for block in fs::read_dir(&folder).unwrap() {
+        fs::set_permissions(block.unwrap().path(), fs::Permissions::from_mode(0o700)).unwrap();
+    }
     fs::remove_dir_all(folder).unwrap();
     outputs
 }
@@ -99,4 +102,129 @@ hill, all seasons
         assert!(errors.starts_with("river has no total: "), "{errors}");
         assert_eq!(errors.lines().count(), 1, "{errors}");
     }
+}
+
+#[derive(Clone, Copy, Debug, PartialEq)]
+enum Fault {
+    DeadSpareLink,
+    DeadFileLink,
+    BadLine,
+    MainNameNotUtf8,
+    SpareNameNotUtf8,
+}
+
+/// What may be wrong with a block, and where it keeps a file that another block may have too.
+#[derive(Clone, Copy, Debug)]
+struct Layout {
+    fault: Option<Fault>,
+    file: &'static Path,
+}
+
+impl Layout {
+    fn all() -> Vec<Layout> {
+        let faults = [
+            None,
+            Some(Fault::DeadSpareLink),
+            Some(Fault::DeadFileLink),
+            Some(Fault::BadLine),
+            Some(Fault::MainNameNotUtf8),
+            Some(Fault::SpareNameNotUtf8),
+        ];
+        let files = [Path::new("b.csv"), Path::new("spare/b.csv"), not_utf8()];
+        faults
+            .into_iter()
+            .flat_map(|fault| files.map(|file| Layout { fault, file }))
+            .filter(|it| !(it.fault == Some(Fault::DeadSpareLink) && it.file.starts_with("spare")))
+            .collect()
+    }
+
+    fn is_faulty(self) -> bool {
+        self.fault.is_some() || self.file == not_utf8()
+    }
+
+    /// Gives the block its fault, and returns the path for its file.
+    fn prepare(self, block: &Path) -> PathBuf {
+        let write_at = |name| write_station(&block.join(OsStr::from_bytes(name)), 0..1);
+        match self.fault {
+            None => {}
+            Some(Fault::DeadSpareLink) => symlink("unmounted", block.join("spare")).unwrap(),
+            Some(Fault::DeadFileLink) => symlink("unmounted", block.join("0.csv")).unwrap(),
+            Some(Fault::BadLine) => fs::write(block.join("0.csv"), "time\n").unwrap(),
+            Some(Fault::MainNameNotUtf8) => write_at(b"0\xff.csv"),
+            Some(Fault::SpareNameNotUtf8) => write_at(b"spare/0\xff.csv"),
+        }
+        let path = block.join(self.file);
+        fs::create_dir_all(path.parent().unwrap()).unwrap();
+        path
+    }
+}
+
+/// Returns the orchard, with a sound third block, and the paths for hill's file and river's.
+fn lay_out(test: &str, hill: Layout, river: Layout) -> (PathBuf, PathBuf, PathBuf) {
+    println!("hill: {hill:?}, river: {river:?}");
+    let folder = write_hill_and_river(test);
+    write_station(&folder.join("valley/a.csv"), 0..72);
+    let hills = hill.prepare(&folder.join("hill"));
+    let rivers = river.prepare(&folder.join("river"));
+    write_station(&rivers, 0..72);
+    (folder, hills, rivers)
+}
+
+#[test]
+fn a_shared_file_stops_the_run_whatever_is_wrong_with_either_block() {
+    for hill in Layout::all() {
+        for river in Layout::all() {
+            for link in [fs::hard_link, symlink] {
+                let (folder, hills, rivers) = lay_out("linked", hill, river);
+                link(rivers, hills).unwrap();
+                expect_shared(folder, "hill and river");
+            }
+        }
+    }
+}
+
+#[test]
+fn with_no_shared_file_just_the_faulty_blocks_fail() {
+    for hill in Layout::all() {
+        for river in Layout::all() {
+            // Hill has one of its own files twice, which isn't sharing.
+            let (folder, hills, _) = lay_out("apart", hill, river);
+            fs::hard_link(folder.join("hill/a.csv"), hills).unwrap();
+            let blocks = [
+                ("hill", hill.is_faulty()),
+                ("river", river.is_faulty()),
+                ("valley", false),
+            ];
+            let code = i32::from(hill.is_faulty() || river.is_faulty());
+            for output in run_both_ways(folder) {
+                let totals = String::from_utf8(output.stdout).unwrap();
+                let errors = String::from_utf8(output.stderr).unwrap();
+                assert_eq!(output.status.code(), Some(code), "{errors}");
+                for (name, is_faulty) in blocks {
+                    assert_eq!(totals.contains(name), !is_faulty, "{totals}{errors}");
+                    assert_eq!(errors.contains(&format!("{name} has no total")), is_faulty);
+                }
+            }
+        }
+    }
+}
+
+#[test]
+fn a_block_whose_own_name_is_not_utf8_is_named_for_a_shared_file() {
+    let folder = write_hill_and_river("block-name");
+    let river = folder.join(OsStr::from_bytes(b"rivi\xe8re"));
+    fs::rename(folder.join("river"), &river).unwrap();
+    symlink(river, folder.join("hill/spare")).unwrap();
+    expect_shared(folder, "hill and rivi\u{fffd}re");
+}
+
+// Root can list any folder, so this only tells something when another user runs it.
+#[test]
+fn spare_files_are_checked_even_if_the_folder_above_cannot_be_listed() {
+    let folder = write_hill_and_river("unlisted");
+    let river = folder.join("river");
+    write_station(&river.join("spare/a.csv"), 0..72);
+    symlink("../river/spare", folder.join("hill/spare")).unwrap();
+    fs::set_permissions(&river, fs::Permissions::from_mode(0o300)).unwrap();
+    expect_shared(folder, "hill and river");
 }
