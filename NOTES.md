@@ -1,14 +1,13 @@
 # Notes
 
 ## Open questions for the owner
-- Should two blocks be able to share one spare logger, or use each other's stations as spares? Rule
-  4 forbids it, so for now the call fails, as it does for any file that two blocks list.
+None.
 
 ## Rules that must always hold
 1. A gap longer than six hours is never interpolated, and its hours are reported as missing.
 2. Every interpolated temperature lies between the two readings it came from.
 3. A block's accumulated portions never decrease from one hour to the next.
-4. Readings from one block are never used in another block's total.
+4. Readings from one block are never used in another block's total, even if that block fails.
 5. No hour is counted twice, and none goes missing without my being told.
 6. The portions are those of the published dynamic model, so I can compare them with my variety's
    chill requirement.
@@ -63,6 +62,8 @@
   it's just part of that cell.
 - A file is refused if it has two `time`, `temp_c` or `block` columns. Other headings may repeat.
 - A row of only commas and spaces is skipped. Any other needs a cell for each heading.
+- The small caller fails a block that has a `.csv` file whose name isn't UTF-8. If a block's own
+  name isn't, it prints no totals at all.
 - The model takes 0 °C as 273 K, as the published version does.
 
 ### Spare files
@@ -78,7 +79,8 @@
   several files. A filled hour is in no run. A season lists just the hours inside it, so a spare
   reading outside it isn't listed even if it's one end of a gap that's filled inside.
 - A spare file belongs to one block, by rule 4. The call fails if another block lists it too, as
-  main or spare. One block may list a file as both, and then its readings are main ones.
+  main or spare, so two blocks can't share a spare logger or use each other's stations as spares.
+  One block may list a file as both, and then its readings are main ones.
 - The small caller takes spare files from a folder named exactly `spare`. If that can't be listed,
   or is a link that leads nowhere, the block fails. A plain file of that name is ignored.
 

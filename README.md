@@ -100,6 +100,10 @@ A file that can't be used fails its own block, with the path and line, and the o
 get totals. The whole call fails if two blocks have the same name or list the same file. The call
 works on your thread, and hands it back between files. Dropping the future cancels it.
 
+Only the files that you list are checked for sharing, so list even a block that you know will fail.
+The small caller checks every station file that it can find, whatever else is wrong with its block.
+If one is shared, it prints no totals, names both blocks and exits with 1.
+
 If a path comes to lead to a different file while the call waits to read it, its block fails with
 `Problem::Replaced`, which holds the path. The library doesn't retry, so call again when your sync
 has ended. A file that's missing, or can't be looked up, opened or read, is `Problem::Unreadable`.
@@ -258,6 +262,10 @@ and adds no chill.
   requirement, count by season.
 - **A copy of another block's file isn't looked for,** and counts for both blocks. To guard against
   that, give your files a `block` column. Another spelling, such as `block_id`, guards nothing.
+- **A file that can't be found can't be checked for sharing.** If a folder can't be listed, the
+  small caller fails its block, but doesn't know what files are in it. Another block that links to
+  one of them then counts it as its own, and only a `block` column stops that. The same goes for a
+  path that can't be looked up, and on Windows for a hard link to a file whose name isn't Unicode.
 - **A file that's cut short within its last cell can give one wrong reading,** with no warning,
   since a last line with no line break counts. 12.5 could be read as 1, or -9999 as -9, and a time
   that loses its offset goes to another hour. That reading can split a long gap into two that are

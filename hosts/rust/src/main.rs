@@ -1,13 +1,15 @@
 //! Prints the chill of an orchard whose folder has a folder of CSV files for each block.
 //! A block's folder may have a folder named `spare`, with a spare logger's files.
 
+use std::collections::{HashMap, HashSet};
 use std::error::Error;
 use std::fmt::Display;
+use std::hash::Hash;
 use std::path::{Path, PathBuf};
 use std::process::ExitCode;
-use std::{env, fs, io};
+use std::{env, fs};
 use stet_chill::{
-    accumulate, accumulate_by_season, stet, Block, Chill, History, HistoryOutcome, Outcome,
+    accumulate, accumulate_by_season, stet, Block, Chill, History, HistoryOutcome, Mixup, Outcome,
     Planting, Season, SeasonOutcome, TimeDate, Variety, Verdict,
 };
 
@@ -98,30 +100,45 @@ async fn report(
         eprintln!("{block} has no total: {problem}");
         code = ExitCode::FAILURE;
     };
-    let mut orchard = Vec::new();
-    for path in folders {
-        let name = to_text(path.strip_prefix(folder)?)?;
-        match find_block(&name, &path) {
-            Ok(block) => orchard.push(block),
-            Err(problem) => print_failure(&name, &problem),
+    let found: Vec<_> = folders.iter().map(|path| find_files(path)).collect();
+    check_paths_that_are_not_utf8(&found)?;
+
+    // A faulty block stays in the orchard, so that the library refuses any file that it shares.
+    let (mut orchard, mut faulty) = (Vec::new(), HashSet::new());
+    for block in &found {
+        let name = to_text(block.name())?;
+        let mut files = utf8_paths(&block.files);
+        if let Some(problem) = block.problem() {
+            print_failure(&name, &problem);
+            faulty.insert(name.clone());
+
+            // No file can have this path, so the library fails the block without reading the rest.
+            files.insert(0, format!("\0{name}"));
         }
+        orchard.push(Block {
+            name,
+            files,
+            spare_files: utf8_paths(&block.spare_files),
+        });
     }
 
     if options.seasons.is_empty() && options.varieties.is_empty() {
         for report in accumulate(&orchard, offset).await? {
             match report.outcome {
                 Outcome::Counted(chill) => print_chill(&report.block, &chill),
+                Outcome::Failed(_) if faulty.contains(&report.block) => {}
                 Outcome::Failed(problem) => print_failure(&report.block, &problem),
             }
         }
     } else {
         let plantings: Vec<_> = orchard
             .into_iter()
-            .map(|block| plant(block, options))
+            .map(|block| plant(block, options, &faulty))
             .collect();
         for report in accumulate_by_season(&plantings, offset, &options.seasons).await? {
             match report.outcome {
                 HistoryOutcome::Counted(history) => print_history(&report.block, &history),
+                HistoryOutcome::Failed(_) if faulty.contains(&report.block) => {}
                 HistoryOutcome::Failed(problem) => print_failure(&report.block, &problem),
             }
         }
@@ -129,11 +146,11 @@ async fn report(
     Ok(code)
 }
 
-fn plant(block: Block, options: &Options) -> Planting {
+fn plant(block: Block, options: &Options, faulty: &HashSet<String>) -> Planting {
     let varieties = options
         .varieties
         .iter()
-        .filter(|(name, _)| *name == block.name)
+        .filter(|(name, _)| *name == block.name && !faulty.contains(name))
         .map(|(_, variety)| variety.clone())
         .collect();
     Planting { block, varieties }
@@ -145,7 +162,8 @@ fn may_be_folder(path: &Path) -> bool {
 }
 
 fn find_block_folders(folder: &Path) -> Result<Vec<PathBuf>, String> {
-    let mut paths = list(folder)?;
+    let (mut paths, listed) = list(folder);
+    listed?;
     paths.retain(|path| may_be_folder(path));
     if paths.is_empty() {
         return Err(format!(
@@ -156,41 +174,111 @@ fn find_block_folders(folder: &Path) -> Result<Vec<PathBuf>, String> {
     Ok(paths)
 }
 
-fn find_block(name: &str, folder: &Path) -> Result<Block, String> {
-    let (paths, spare) = (list(folder)?, folder.join("spare"));
-    let spare_paths = if paths.contains(&spare) && may_be_folder(&spare) {
-        list(&spare)?
+/// Every station file that could be found for a block, whatever else is wrong with it.
+struct Found<'a> {
+    folder: &'a Path,
+    files: Vec<PathBuf>,
+    spare_files: Vec<PathBuf>,
+    listed: Result<(), String>,
+}
+
+impl Found<'_> {
+    fn name(&self) -> &Path {
+        Path::new(self.folder.file_name().expect("a listed path has a name"))
+    }
+
+    fn paths(&self) -> impl Iterator<Item = &PathBuf> {
+        self.files.iter().chain(&self.spare_files)
+    }
+
+    fn problem(&self) -> Option<String> {
+        let bad_path = || self.paths().find_map(|path| to_text(path).err());
+        self.listed.clone().err().or_else(bad_path)
+    }
+}
+
+fn find_files(folder: &Path) -> Found<'_> {
+    let ((paths, listed), spare) = (list(folder), folder.join("spare"));
+
+    // A folder that can't be listed may still have a spare folder that can.
+    let may_have_spare = listed.is_err() || paths.contains(&spare);
+    let (spare_paths, spare_listed) = if may_have_spare && may_be_folder(&spare) {
+        list(&spare)
     } else {
-        Vec::new()
+        (Vec::new(), Ok(()))
     };
-    Ok(Block {
-        name: name.into(),
-        files: station_files(&paths)?,
-        spare_files: station_files(&spare_paths)?,
-    })
+    Found {
+        folder,
+        files: station_files(paths),
+        spare_files: station_files(spare_paths),
+        listed: listed.and(spare_listed),
+    }
 }
 
-fn station_files(paths: &[PathBuf]) -> Result<Vec<String>, String> {
+fn station_files(mut paths: Vec<PathBuf>) -> Vec<PathBuf> {
+    paths.retain(|path| {
+        path.extension()
+            .is_some_and(|end| end.eq_ignore_ascii_case("csv"))
+    });
     paths
-        .iter()
-        .filter(|path| {
-            path.extension()
-                .is_some_and(|end| end.eq_ignore_ascii_case("csv"))
-        })
-        .map(|path| to_text(path))
-        .collect()
 }
 
-fn list(folder: &Path) -> Result<Vec<PathBuf>, String> {
-    let mut paths = fs::read_dir(folder)
-        .and_then(|entries| {
-            entries
-                .map(|entry| Ok(entry?.path()))
-                .collect::<io::Result<Vec<_>>>()
-        })
-        .map_err(|error| format!("{}: {error}", folder.display()))?;
+/// Returns the paths that were found before any error, and whether that's all of them.
+fn list(folder: &Path) -> (Vec<PathBuf>, Result<(), String>) {
+    let mut paths = Vec::new();
+    let listed = fs::read_dir(folder)
+        .and_then(|mut entries| entries.try_for_each(|entry| entry.map(|it| paths.push(it.path()))))
+        .map_err(|error| format!("{}: {error}", folder.display()));
     paths.sort();
-    Ok(paths)
+    (paths, listed)
+}
+
+/// The library can't be given such a path, so this checks that no other block has its file.
+fn check_paths_that_are_not_utf8(blocks: &[Found]) -> Result<(), String> {
+    let files = || {
+        blocks
+            .iter()
+            .flat_map(|block| block.paths().map(|path| (block.name(), path)))
+    };
+    let owners: HashMap<_, _> = files()
+        .filter(|(_, path)| path.to_str().is_none())
+        .filter_map(|(block, path)| Some((file_id(path)?, block)))
+        .collect();
+    if owners.is_empty() {
+        return Ok(());
+    }
+
+    for (block, path) in files() {
+        match file_id(path).and_then(|id| owners.get(&id)) {
+            Some(&owner) if owner != block => {
+                let mixup = Mixup::SharedFile {
+                    path: path.display().to_string(),
+                    first_block: block.min(owner).display().to_string(),
+                    second_block: block.max(owner).display().to_string(),
+                };
+                return Err(mixup.to_string());
+            }
+            _ => {}
+        }
+    }
+    Ok(())
+}
+
+/// What identifies a file, whichever path or link leads to it.
+#[cfg(unix)]
+fn file_id(path: &Path) -> Option<impl Eq + Hash> {
+    use std::os::unix::fs::MetadataExt;
+    fs::metadata(path).ok().map(|it| (it.dev(), it.ino()))
+}
+
+/// Rust gives no file numbers here, so this sees through symbolic links but not hard ones.
+#[cfg(not(unix))]
+fn file_id(path: &Path) -> Option<impl Eq + Hash> {
+    fs::canonicalize(path).ok()
+}
+
+fn utf8_paths(paths: &[PathBuf]) -> Vec<String> {
+    paths.iter().filter_map(|path| to_text(path).ok()).collect()
 }
 
 fn to_text(path: &Path) -> Result<String, String> {

@@ -26,16 +26,18 @@ fn write_hill_and_river(test: &str) -> PathBuf {
     folder
 }
 
+fn run(folder: &Path, options: &str) -> Output {
+    Command::new(env!("CARGO_BIN_EXE_chill-report"))
+        .arg(folder)
+        .args(options.split(' '))
+        .output()
+        .unwrap()
+}
+
 /// Runs the caller without seasons and then with one, and removes the orchard.
 fn run_both_ways(folder: PathBuf) -> [Output; 2] {
     let by_season = "0 --season 2026-12-01 2026-12-03 --variety hill Mid 1.5";
-    let outputs = ["0", by_season].map(|options| {
-        Command::new(env!("CARGO_BIN_EXE_chill-report"))
-            .arg(&folder)
-            .args(options.split(' '))
-            .output()
-            .unwrap()
-    });
+    let outputs = ["0", by_season].map(|options| run(&folder, options));
     for block in fs::read_dir(&folder).unwrap() {
         fs::set_permissions(block.unwrap().path(), fs::Permissions::from_mode(0o700)).unwrap();
     }
@@ -227,4 +229,29 @@ fn spare_files_are_checked_even_if_the_folder_above_cannot_be_listed() {
     symlink("../river/spare", folder.join("hill/spare")).unwrap();
     fs::set_permissions(&river, fs::Permissions::from_mode(0o300)).unwrap();
     expect_shared(folder, "hill and river");
+}
+
+#[test]
+fn a_faulty_blocks_varieties_do_not_stop_the_run() {
+    let folder = write_hill_and_river("varieties");
+    symlink("unmounted", folder.join("river/spare")).unwrap();
+    let options = "0 --season 2026-12-01 2026-12-03 --variety river Mid 0";
+    let output = run(&folder, options);
+    fs::remove_dir_all(folder).unwrap();
+
+    assert_eq!(output.status.code(), Some(1));
+    assert!(output.stdout.starts_with(b"hill, 2026-12-01"));
+}
+
+// Opening the pipe would wait for a writer, and hold up hill's total.
+#[test]
+fn a_faulty_blocks_files_are_not_read() {
+    let folder = write_hill_and_river("unread");
+    symlink("unmounted", folder.join("river/spare")).unwrap();
+    let pipe = folder.join("river/0.csv");
+    assert!(Command::new("mkfifo").arg(pipe).status().unwrap().success());
+    for output in run_both_ways(folder) {
+        assert_eq!(output.status.code(), Some(1));
+        assert!(output.stdout.starts_with(b"hill"));
+    }
 }
