@@ -130,3 +130,28 @@ test "a heading that shows as anything else guards nothing" (
   word = each("", "bloc", "blcok", "blocks", "block2", "!block", "blo~ck")
   expect answer(with_column(disguised(word, capitals, hidden), "river")) == three_days
 }
+
+// The full file with a column of notes. Each note comes with the number of its line.
+fn with_notes(notes: List<(Int, Text)>, ending_of: fn(Int) -> Text) -> List<u8> {
+  var text = ""
+  for i, line in full_lines() {
+    note = notes.first_where(((number, _)) => number == i + 1)?.1
+      else if i == 0 { "notes" } else { "" }
+    text.add("{line},{note}{ending_of(i + 1)}")
+  }
+
+  text.into_bytes()
+}
+
+test "two ditto marks can't hide rows that end with a CR alone" {
+  contents =
+    with_notes([(25, "\""), (73, "\"")], line => if 25 <= line <= 72 { "\r" } else { "\n" })
+  expect answer(contents) == "a.csv:25: a CR isn't followed by an LF"
+}
+
+test "a CR alone fails its line, even inside quotes" {
+  line = each(1, 25)
+  expect answer(with_notes([(line, "\"a\rb\"")], _ => "\n"))
+    == "a.csv:{line}: a CR isn't followed by an LF"
+  expect answer(with_notes([(line, "\"a b\"")], _ => "\r\n")) == three_days
+}
