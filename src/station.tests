@@ -220,3 +220,32 @@ test "each line is a row of its own, or the file fails at the first that isn't" 
     expect read(text) == expected
   }
 }
+
+// Every way to write a line with these notes and endings, and whether it's a sound line.
+fn spellings(cells: Text) -> List<(Text, Bool)> {
+  notes: List<Text> = ["", "\"", "\"a\"", "\"a\rb\""]
+  notes.flat_map(
+    note => ["\n", "\r\n", "\r"].map(
+      ending => (
+        "{cells},{note}{ending}",
+        is_whole_cell(note) and not note.has('\r') and ending != "\r",
+      )
+    )
+  )
+}
+
+test "however the lines end, every reading is found or the first unsound line is named" {
+  rows = [1, 2].map(hour => Row { line: hour + 1, hour, celsius: 6 })
+  for headings in spellings("time,temp_c") {
+    for first in spellings("1970-01-01 01:00,6") {
+      for second in spellings("1970-01-01 02:00,6") {
+        text = headings.0 + first.0 + second.0
+        if [headings.1, first.1, second.1].find(false) is some(i) {
+          expect read(text) fails BadLine { line, fault: :bad_csv(_) } and line == i + 1
+        } else {
+          expect read(text) == rows
+        }
+      }
+    }
+  }
+}
