@@ -12,7 +12,7 @@ None.
 6. The portions are those of the published dynamic model, so I can compare them with my variety's
    chill requirement.
 7. If a block gets a total, each line of its files, other than the headings and empty rows, was read
-   as a row of its own. No note can hide a reading from me.
+   as a row of its own. No note can hide a reading from me, however the lines end.
 8. A block is told to try again only when one of its own files was replaced, and that never changes
    another block's report.
 9. A season's answer doesn't depend on which other seasons I ask for. No reading outside it counts
@@ -58,8 +58,8 @@ None.
 - Spaces aren't visible characters, so `b lock` heads the `block` column too.
 - Quotes have to be as standard CSV has them, even in a column that isn't used. So `6" snow`, or a
   space outside a quoted cell, fails the block.
-- A line ends with LF or CRLF. A CR alone fails the block, unless it's inside a quoted cell, where
-  it's just part of that cell.
+- A line ends with LF or CRLF. A CR alone fails the block, even inside quotes. No other character,
+  such as U+2028, is taken for a line break.
 - A file is refused if it has two `time`, `temp_c` or `block` columns. Other headings may repeat.
 - A row of only commas and spaces is skipped. Any other needs a cell for each heading.
 - The small caller fails a block that has a `.csv` file whose name isn't UTF-8. If a block's own

@@ -245,6 +245,7 @@ Everything else in it is ignored, even bytes that aren't UTF-8.
 **A row is one line.** A quote that isn't closed on the line where it opens fails the block, and the
 failure names the file and that line. That holds in every column, used or not, and in the headings.
 So a note of several lines is refused, and so is a bare ditto mark (`"`), which CSV writes as `""""`.
+A line ends with LF or CRLF. A CR with no LF after it fails the block at its line, even in quotes.
 
 A block's files and rows may be in any order and may overlap, if they agree. Two main rows that
 differ for one hour fail the block, and so do two spare ones. To compare two stations, give each a

@@ -68,17 +68,20 @@ pub fn parse(text: Str, block: Str, utc_offset_minutes: time.Offset) -> List<Row
   rows
 }
 
+const line_breaks = ascii_set("\r\n")
+
 // Reads the next row into `reader.row`, or returns false if there's none. CSV lets a quoted cell
 // run on to later lines, but then two notes that are each a ditto mark would hide the rows between
-// them.
+// them, whether those end with an LF or with a CR alone.
 fn next_row(edit reader: csv.Reader) -> Bool fails BadLine {
   has_row = reader.next() catch e {
     // Only an open quote takes the reader past the row's first line, so that's the first fault.
     fail bad_csv(reader.line, if e.line > reader.line { :unclosed_quote } else { e.kind })
   }
 
-  if has_row and reader.row.any(cell => cell.has('\n')) {
-    fail bad_csv(reader.line, :unclosed_quote)
+  if has_row and reader.row.any(cell => cell.bytes.find_in(line_breaks) is not none) {
+    has_lf = reader.row.any(cell => cell.has('\n'))
+    fail bad_csv(reader.line, if has_lf { :unclosed_quote } else { :bare_cr })
   }
 
   has_row

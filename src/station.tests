@@ -115,6 +115,8 @@ test "other columns make no difference, whatever they hold within a line" (
   text = writer.take_text()
   if others.any(other => other.cell.has('\n')) {
     expect read(text) fails BadLine { line: 2, fault: :bad_csv("a quote isn't closed") }
+  } else if others.any(other => other.cell.has('\r')) {
+    expect read(text) fails BadLine { line: 2, fault: :bad_csv("a CR isn't followed by an LF") }
   } else {
     expect read(text) == [Row { line: 2, hour: 2, celsius }]
   }
@@ -140,9 +142,17 @@ test "a file fails for its first fault, even if a later line has another" {
   expect read(text) fails BadLine { line: 2, fault: :bad_csv(found) } and found == reason
 }
 
-test "a CR alone doesn't end a line, so a quoted cell may hold one" {
-  expect read("time,temp_c,note\n1970-01-01 02:00,4,\"a\rb\"\n")
-    == [Row { line: 2, hour: 2, celsius: 4 }]
+test "a CR alone is refused in a column that's used too, and in a row that's otherwise empty" {
+  row = each(
+    "\"north\r\",1970-01-01 02:00,4",
+    "north,\"1970-01-01 02:00\r\",4",
+    "north,1970-01-01 02:00,\"\r4\"",
+    ",,\"\r\"",
+  )
+  expect read("block,time,temp_c\n{row}\n") fails BadLine {
+    line: 2,
+    fault: :bad_csv("a CR isn't followed by an LF"),
+  }
 }
 
 test "a column that's used can't be repeated, since the two might disagree" {
