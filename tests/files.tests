@@ -155,3 +155,28 @@ test "a CR alone fails its line, even inside quotes" {
     == "a.csv:{line}: a CR isn't followed by an LF"
   expect answer(with_notes([(line, "\"a b\"")], _ => "\r\n")) == three_days
 }
+
+fn full_text() -> Text { full_lines().join("\n") + "\n" }
+
+test "a time written with a dash is refused, and isn't moved by hours" {
+  expect answer(full_text().replace(":00", "-00").into_bytes(), -480)
+    == "a.csv:2: \"2026-12-01 00-00\" isn't a time such as 2026-12-01 05:00"
+}
+
+test "a time that gives only its hour can't have a numeric offset" {
+  written = each("2026-12-01T05-08", "2026-12-01T05-08:00", "2026-12-01T05+01")
+  expect answer(concat(["time,temp_c\n{written},6.0\n"]), -480)
+    == "a.csv:2: \"{written}\" isn't a time such as 2026-12-01 05:00"
+}
+
+// A row that went to any other hour would leave a gap at this one.
+test "an hour alone, an hour in UTC, and minutes with an offset are all read" {
+  written = each(
+    "2026-12-01T05",
+    "2026-12-01T13Z",
+    "2026-12-01 05:00-08",
+    "2026-12-01T05:00-0800",
+    "2026-12-01 07:00-06:00",
+  )
+  expect answer(full_text().replace("2026-12-01 05:00", written).into_bytes(), -480) == three_days
+}
