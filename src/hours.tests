@@ -46,3 +46,44 @@ test "the first and last hours of the calendar are read" {
   text = each("0000-01-01 00:00", "9999-12-31 23:00")
   expect shown(text, 0) == text
 }
+
+test "whatever is written between an hour and its minutes, the time is refused or isn't moved" (
+  hour: time.Hour,
+  offset: time.Offset,
+) {
+  start = "2026-12-01 {hour.zero_pad(2)}"
+  for mark in u8(0)..128 {
+    for rest in ["00", "10", "30", "0000", "00:00"] {
+      found = parse("{start}{Char(mark)}{rest}", offset)
+      expect found is none or found == parse("{start}:{rest[..2]}", offset)
+    }
+  }
+}
+
+test "in every form of a time, a numeric offset needs the minutes before it" {
+  (day, minutes) = each(
+    ("2026-12-01T", ":00"),
+    ("2026-12-01t", ":00:00.5"),
+    ("2026-12-01 ", ":00:00"),
+    ("2026-W49-2T", ":00"),
+    ("2026-335 ", ":00"),
+    ("20261201T", "00"),
+    ("2026W492T", "0000"),
+  )
+  (suffix, is_numeric, meant) = each(
+    ("", false, "2026-12-01 05:00"),
+    ("Z", false, "2026-11-30 21:00"),
+    ("z[Etc/GMT-0]", false, "2026-11-30 21:00"),
+    ("-00", true, "2026-11-30 21:00"),
+    ("-0600", true, "2026-12-01 03:00"),
+    ("+01:00", true, "2026-11-30 20:00"),
+    ("+01[Europe/Paris]", true, "2026-11-30 20:00"),
+  )
+
+  // The basic form, which has no dashes, can't have a space before its offset.
+  space = if day.has('-') and suffix != "" { each("", " ") } else { "" }
+  expect shown("{day}05{minutes}{space}{suffix}", -480) == meant
+
+  hour_only = shown("{day}05{space}{suffix}", -480)
+  expect if is_numeric { hour_only is none } else { hour_only == meant }
+}
