@@ -267,6 +267,10 @@ and adds no chill.
   small caller fails its block, but doesn't know what files are in it. Another block that links to
   one of them then counts it as its own, and only a `block` column stops that. The same goes for a
   path that can't be looked up, and on Windows for a hard link to a file whose name isn't Unicode.
+- **A time that gives only its hour can't have a numeric offset,** of either sign, since `05-00`
+  would otherwise be read as UTC. Write `05:00-08:00` and not `05-08`. `13Z` is still read.
+- **`05:00-06:00` is a time with an offset, and never a span.** It means 11:00 UTC, so a file that
+  labels its hours that way is misread, with no warning.
 - **A file that's cut short within its last cell can give one wrong reading,** with no warning,
   since a last line with no line break counts. 12.5 could be read as 1, or -9999 as -9, and a time
   that loses its offset goes to another hour. That reading can split a long gap into two that are

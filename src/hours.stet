@@ -31,10 +31,21 @@ pub fn parse(text: Str, utc_offset_minutes: time.Offset) -> HourNumber? {
   }
 
   parsed = try zone.parse_iso8601(text)
+  if parsed.offset is not none and has_sign_after_hour(text) { return none }
+
   written = parsed.local_time()
   shift = if parsed.offset is some(offset) { utc_offset_minutes * 60 - offset } else { 0 }
   seconds = written.date.day_number() * 86_400 + written.time.ms_since_midnight() / 1000 + shift
   HourNumber.of((seconds + 1800).floor_div(3600))
+}
+
+const date_ends = ascii_set("Tt ")
+
+// ISO 8601 reads 05-00 as an hour and an offset, but a logger that writes it means 05:00.
+fn has_sign_after_hour(text: Str) -> Bool {
+  date_end = text.bytes.find_in(date_ends) else return false
+  after_hour = text.slice(date_end + "T05".size, text.size) else return false
+  after_hour.trim_start().get(0) is some('+' | '-')
 }
 
 // The milliseconds from the start of 1970 to this time, on the orchard's clock.
