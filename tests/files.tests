@@ -180,3 +180,14 @@ test "an hour alone, an hour in UTC, and minutes with an offset are all read" {
   )
   expect answer(full_text().replace("2026-12-01 05:00", written).into_bytes(), -480) == three_days
 }
+
+test "empty rows above the headings are skipped, and still count as lines" {
+  (above, first_row) = each((",\n", 3), (",,,\n\n \n", 5))
+  expect answer(concat([above, full_text()])) == three_days
+  expect answer(concat([above, full_text().replace_first("6.0", "x")]))
+    == "a.csv:{first_row}: \"x\" isn't a temperature from -90 to 60 °C"
+}
+
+test "a file of only empty rows fails as an empty file does" {
+  expect answer(concat([each("", ",,,\n\n \n")])) == "a.csv:1: there's no column named time"
+}
