@@ -191,3 +191,31 @@ test "empty rows above the headings are skipped, and still count as lines" {
 test "a file of only empty rows fails as an empty file does" {
   expect answer(concat([each("", ",,,\n\n \n")])) == "a.csv:1: there's no column named time"
 }
+
+table Blank | text: Str {
+  comma     | ","
+  space     | " "
+  tab       | "\t"
+  no_break  | "\u{a0}"
+}
+
+data EmptyRow { at: u8, blanks: List<Blank>, is_crlf: Bool }
+
+test "empty rows change nothing but line numbers, wherever they are" (empty_rows: List<EmptyRow>) {
+  marks = "\u{feff}".repeat(each(0..=2))
+  var lines = full_lines().map(line => "hill,{line}\n")
+  lines[0] = "block,time,temp_c\n"
+  last_row = lines[72]
+  for row in empty_rows {
+    ending = if row.is_crlf { "\r\n" } else { "\n" }
+    blanks = row.blanks.map(blank => blank.text).join("")
+    lines.insert(Int(row.at) % (lines.size + 1), blanks + ending)
+  }
+
+  text = marks + lines.join("")
+  expect answer(concat([text])) == three_days
+
+  line = 1 + (lines.find(last_row) else panic("the row is still there"))
+  expect answer(concat([text.replace(last_row, last_row.replace("hill", "river"))]))
+    == "a.csv:{line}: the row belongs to another block, \"river\""
+}
