@@ -24,6 +24,7 @@ None.
 12. A spare reading never takes the place of a main one.
 13. An hour is listed as spare just when its temperature is a spare reading.
 14. A block with no spare files gets just the totals, gaps and verdicts of its main ones.
+15. Empty rows never change a block's totals, wherever they are.
 
 ## Other rules that a user would notice
 - A reading counts for the nearest hour, and half past goes to the later one. So a file with several
@@ -61,7 +62,9 @@ None.
 - A line ends with LF or CRLF. A CR alone fails the block, even inside quotes. No other character,
   such as U+2028, is taken for a line break.
 - A file is refused if it has two `time`, `temp_c` or `block` columns. Other headings may repeat.
-- A row of only commas and spaces is skipped. Any other needs a cell for each heading.
+- A row of only commas and spaces is skipped, above the headings or below, and still counts in line
+  numbers. So is a first line that also has byte-order marks. Any other row needs a cell for each
+  heading. A file with only empty rows fails at line 1, as an empty file does.
 - The small caller fails a block that has a `.csv` file whose name isn't UTF-8. If a block's own
   name isn't, it prints no totals at all.
 - The model takes 0 °C as 273 K, as the published version does.

@@ -231,7 +231,8 @@ file that can't be used fails its block, even if no hour needed it, and so do tw
 differ for one hour. Like any file, a spare one can't be listed for two blocks.
 
 ## Station files
-A file is CSV with a row of headings. Other columns than these are ignored.
+A file is CSV with a row of headings. Empty rows are skipped wherever they are, and other columns
+than these are ignored.
 
 | Column | What it holds |
 |-|-|

@@ -44,13 +44,12 @@ pub fn parse(text: Str, block: Str, utc_offset_minutes: time.Offset) -> List<Row
 
   // A named reader would refuse any repeated heading, even that of a column which isn't used.
   var reader = csv.reader(text, ','), rows = List<Row>()
-  headings = if next_row(edit reader) { reader.row.map(cell => column_name(cell)) } else { [] }
+  if not next_row(edit reader) { fail BadLine { line: 1, fault: :missing_column("time") } }
+
+  headings = reader.row.map(cell => column_name(cell))
   columns = find_columns(headings, reader.line)
 
   while next_row(edit reader) {
-    // A spreadsheet saves an empty row as a line of commas.
-    if reader.row.all(cell => unicode.trim(cell).is_empty()) { continue }
-
     line = reader.line
     if reader.row.size != headings.size { fail bad_csv(line, :wrong_cell_count) }
     if columns.block is some(column) {
@@ -68,12 +67,26 @@ pub fn parse(text: Str, block: Str, utc_offset_minutes: time.Offset) -> List<Row
   rows
 }
 
+// Like `next_line`, but skips empty rows, which a spreadsheet saves as lines of commas.
+fn next_row(edit reader: csv.Reader) -> Bool fails BadLine {
+  while next_line(edit reader) {
+    if not reader.row.all(cell => is_blank(cell, reader.line)) { return true }
+  }
+
+  false
+}
+
+// The reader skips one byte-order mark at the start of a file, but a tool may have added another.
+fn is_blank(cell: Str, line: Size) -> Bool {
+  cell.chars.all(c => c.is_space() or (c == '\u{feff}' and line == 1))
+}
+
 const line_breaks = ascii_set("\r\n")
 
-// Reads the next row into `reader.row`, or returns false if there's none. CSV lets a quoted cell
+// Reads the next line into `reader.row`, or returns false if there's none. CSV lets a quoted cell
 // run on to later lines, but then two notes that are each a ditto mark would hide the rows between
 // them, whether those end with an LF or with a CR alone.
-fn next_row(edit reader: csv.Reader) -> Bool fails BadLine {
+fn next_line(edit reader: csv.Reader) -> Bool fails BadLine {
   has_row = reader.next() catch e {
     // Only an open quote takes the reader past the row's first line, so that's the first fault.
     fail bad_csv(reader.line, if e.line > reader.line { :unclosed_quote } else { e.kind })
