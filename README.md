@@ -344,6 +344,8 @@ include the spare ones that were taken.
 - A call gives no reports if two blocks have the same name or list the same path. Nor do two blocks
   both get totals if their paths lead to one file. Blocks with different names and files pass this
   check.
+- Every block's files go through that check, even those of a block that fails. A path that couldn't
+  be looked up, or was replaced meanwhile, is compared only by its spelling.
 - A file is read only if it's still the one that the call first found at its path. So a file
   that's moved or linked during the call can't count for two blocks.
 - Files are told apart by their device and inode numbers, and not by what's in them. A copy of
@@ -356,9 +358,12 @@ include the spare ones that were taken.
 
 **Only tested**
 - Splitting a file into rows and cells, finding its columns, skipping empty rows, reading a time and
-  a temperature from each row, and refusing a row that names another block.
+  a temperature from each row, and refusing a row that names another block. Generated files have
+  invisible characters anywhere in the `block` heading, and empty rows anywhere.
+- Which times are refused, including an hour alone with a numeric offset.
 - That each line is a row of its own, so that no note hides a reading. Generated files have quotes
-  in the headings and the rows, and have to give every row or fail at the first line that's wrong.
+  in the headings and the rows, and any mix of LF, CRLF and CR. They have to give every row or fail
+  at the first line that's wrong.
 - Turning a count of hours into the date and time shown for a gap, a spare run or a verdict.
 - The value of each hour's total, that a season starts from zero with an empty first stage, and that
   the first stage starts again after a refused gap. Generated orchards are written to files, and
@@ -370,6 +375,8 @@ include the spare ones that were taken.
   with the same problem in both calls, and which it gets if it has several.
 - The Rust caller and its `spare` folder, real files and links, awaiting and canceling, calls on
   several threads, and what's reported when the disk fails.
+- That the small caller checks a faulty block's files for sharing. It's run on combinations of two
+  blocks' faults, with hard and symbolic links, on Unix only.
 
 A hundred blocks with 30 years of hours each (530 MB) took 4 to 7 seconds. Asking for 30
 winters and five varieties from such files takes about 2% more work. With a spare file as long for
