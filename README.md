@@ -345,7 +345,7 @@ include the spare ones that were taken.
   both get totals if their paths lead to one file. Blocks with different names and files pass this
   check.
 - Every block's files go through that check, even those of a block that fails. A path that couldn't
-  be looked up, or was replaced meanwhile, is compared only by its spelling.
+  be looked up, or was found to be replaced before the check, is compared only by its spelling.
 - A file is read only if it's still the one that the call first found at its path. So a file
   that's moved or linked during the call can't count for two blocks.
 - Files are told apart by their device and inode numbers, and not by what's in them. A copy of
