@@ -4,109 +4,72 @@ import io
 import sim
 import system { FakeDisk }
 import tasks
-import time
 import /chill { accumulate, accumulate_by_season }
 import /src/blocks { Block, Planting, Problem }
-import /src/hours { Hour }
 import /src/listings { Mixup }
 import /src/seasons { Season, SeasonOutcome }
 import /src/totals { Chill }
 import /src/varieties { Variety }
+import ./helpers {
+  broken_rows, filled, full_rows, portions, refused, rows, season, three_days, write_block,
+}
 
 with Fs, Disk, FileInfo, FileControl = FakeDisk.new()
-
-// Returns a row for each hour from `first` through `last`.
-fn rows(first: Text, last: Text, cell: Str) -> Text {
-  from = hours.parse(first, 0) else panic("the time is valid")
-  to = hours.parse(last, 0) else panic("the time is valid")
-  List.filled_by(to + 1 - from, i => "{Hour.from_number(from + i)},{cell}\n").join("")
-}
-
-fn full(cell: Str = "6.0") -> Text { rows("2026-12-01 00:00", "2026-12-03 23:00", cell) }
-
-fn broken() -> Text {
-  full().replace(rows("2026-12-02 00:00", "2026-12-02 09:00", "6.0"), "")
-}
-
-fn write_files(folder: Str, texts: [Text]) -> List<Text> {
-  for i, text in texts { Fs.write_file("{folder}/{i}.csv", "time,temp_c\n{text}") }
-  List.filled_by(texts.size, i => "{folder}/{i}.csv")
-}
-
-fn write_block(main: [Text], spare: [Text], name: Str = "hill") -> Block {
-  Block { name, files: write_files(name, main), spare_files: write_files("{name}/spare", spare) }
-}
 
 fn chill_of(block: Block) -> Chill {
   :counted(chill) = accumulate([block], 0)[0].outcome else panic("the block should have a total")
   chill
 }
 
-// A season of these days in December 2026.
-fn december(first: Int, last: Int) -> Season {
-  eve = time.Date.parse("2026-11-30") else panic("the date is valid")
-  Season {
-    first: time.Date.from_day_number(eve.day_number() + first),
-    last: time.Date.from_day_number(eve.day_number() + last),
-  }
-}
-
 fn planted(block: Block) -> Planting {
   Planting { block, varieties: [Variety { name: "Mid", requirement: 1.5 }] }
 }
 
-fn season_of(block: Block, season: Season) -> SeasonOutcome {
-  :counted(history) = accumulate_by_season([planted(block)], 0, [season])[0].outcome
+fn season_of(block: Block, asked: Season) -> SeasonOutcome {
+  :counted(history) = accumulate_by_season([planted(block)], 0, [asked])[0].outcome
     else panic("the block should have its seasons")
   history.seasons[0].outcome
 }
-
-fn portions(chill: Chill) -> List<Text> { chill.days.map(day => day.portions.to_fixed(2)) }
-
-fn filled(chill: Chill) -> List<Text> {
-  chill.filled.map(gap => "{gap.temperatures.size} from {gap.first}")
-}
-
-fn refused(chill: Chill) -> List<Text> { chill.refused.map(gap => "{gap.hours} from {gap.first}") }
 
 fn runs(chill: Chill) -> List<Text> { chill.spare.map(run => "{run.hours} from {run.first}") }
 
 // Returns hill's problem, which has to be the same in both calls and leave its neighbor unharmed.
 fn problem_of(hill: Block) -> Problem {
-  orchard = [hill, write_block([full()], [], "river")]
+  orchard = [hill, write_block("river", [full_rows()])]
   reports = accumulate(orchard, 0)
   :failed(problem) = reports[0].outcome else panic("the block should have failed")
   expect reports[1].outcome is :counted(river) and portions(river) == ["0.00", "0.98", "1.96"]
 
-  by_season = accumulate_by_season(orchard.map(planted), 0, [december(1, 3)])
+  by_season = accumulate_by_season(orchard.map(planted), 0, [three_days()])
   expect by_season[0].outcome == :failed(problem) and by_season[1].outcome is :counted(_)
   problem
 }
 
 test "a long outage takes the spare readings" {
-  hill = chill_of(write_block([broken()], [full("8.0")]))
+  hill = chill_of(write_block("hill", [broken_rows()], [full_rows("8.0")]))
   expect portions(hill) == ["0.00", "1.01", "1.97"]
   expect filled(hill) == [] and refused(hill) == []
   expect runs(hill) == ["10 from 2026-12-02 00:00"]
 
-  alone = chill_of(write_block([broken()], []))
+  alone = chill_of(write_block("hill", [broken_rows()]))
   expect portions(alone) == ["0.00", "0.00", "0.98"]
   expect refused(alone) == ["10 from 2026-12-02 00:00"] and runs(alone) == []
 }
 
 test "a short outage takes them too, and an hour with a main reading never does" {
   (first, last) = ("2026-12-02 00:00", "2026-12-02 02:00")
-  main = full().replace(rows(first, last, "6.0"), rows(first, last, "NA"))
-  hill = chill_of(write_block([main], [full("12.0")]))
+  main = full_rows().replace(rows(first, last), rows(first, last, "NA"))
+  hill = chill_of(write_block("hill", [main], [full_rows("12.0")]))
   expect portions(hill) == ["0.00", "0.96", "1.94"] and filled(hill) == []
   expect runs(hill) == ["3 from 2026-12-02 00:00"]
 
-  unbroken = chill_of(write_block([full()], [full("12.0")]))
+  unbroken = chill_of(write_block("hill", [full_rows()], [full_rows("12.0")]))
   expect portions(unbroken) == ["0.00", "0.98", "1.96"] and runs(unbroken) == []
 }
 
 test "one spare reading can split a long gap into two that are filled" {
-  hill = chill_of(write_block([broken()], ["2026-12-02 04:00,9.0\n2026-12-02 05:00,NA\n"]))
+  hill =
+    chill_of(write_block("hill", [broken_rows()], ["2026-12-02 04:00,9.0\n2026-12-02 05:00,NA\n"]))
   expect runs(hill) == ["1 from 2026-12-02 04:00"]
   expect filled(hill) == ["4 from 2026-12-02 00:00", "5 from 2026-12-02 05:00"]
   expect hill.filled[0].temperatures == [6.6, 7.2, 7.8, 8.4]
@@ -115,7 +78,7 @@ test "one spare reading can split a long gap into two that are filled" {
 }
 
 test "what's left of a gap is refused if it's still long" {
-  hill = chill_of(write_block([broken()], ["2026-12-02 01:00,9.0\n"]))
+  hill = chill_of(write_block("hill", [broken_rows()], ["2026-12-02 01:00,9.0\n"]))
   expect runs(hill) == ["1 from 2026-12-02 01:00"]
   expect filled(hill) == ["1 from 2026-12-02 00:00"] and hill.filled[0].temperatures == [7.5]
   expect refused(hill) == ["8 from 2026-12-02 02:00"]
@@ -124,28 +87,29 @@ test "what's left of a gap is refused if it's still long" {
 
 test "spare rows lengthen a record, and count toward its seasons" {
   block = write_block(
-    [rows("2026-12-01 00:00", "2026-12-02 11:00", "6.0")],
+    "hill",
+    [rows("2026-12-01 00:00", "2026-12-02 11:00")],
     [rows("2026-12-02 00:00", "2026-12-04 05:00", "8.0")],
   )
   hill = chill_of(block)
   expect portions(hill) == ["0.00", "0.98", "1.98", "1.98"]
   expect runs(hill) == ["42 from 2026-12-02 12:00"]
 
-  expect season_of(block, december(1, 3)) is :counted(chill, [mid])
+  expect season_of(block, three_days()) is :counted(chill, [mid])
     and runs(chill) == ["36 from 2026-12-02 12:00"]
     and mid.verdict is :met(hour, 0)
     and "{hour}" == "2026-12-03 08:00"
-  expect season_of(block, december(3, 3)) is :counted(chill, [mid])
+  expect season_of(block, season("2026-12-03", "2026-12-03")) is :counted(chill, [mid])
     and runs(chill) == ["24 from 2026-12-03 00:00"]
     and mid.verdict == :short(1.5)
 }
 
 test "a block may have only spare rows, but it needs some row" {
   main: List<Text> = each([], [""])
-  hill = chill_of(write_block(main, [full()]))
+  hill = chill_of(write_block("hill", main, [full_rows()]))
   expect portions(hill) == ["0.00", "0.98", "1.96"]
   expect runs(hill) == ["72 from 2026-12-01 00:00"]
-  expect problem_of(write_block(main, [""])) == :no_rows
+  expect problem_of(write_block("hill", main, [""])) == :no_rows
 }
 
 test "a run may come from several files, but a filled hour ends it" {
@@ -153,53 +117,54 @@ test "a run may come from several files, but a filled hour ends it" {
     rows("2026-12-02 02:00", "2026-12-02 04:00", "8.0") + "2026-12-02 06:00,8.0\n",
     rows("2026-12-02 00:00", "2026-12-02 02:00", "8.0"),
   ]
-  expect runs(chill_of(write_block([broken()], spare)))
+  expect runs(chill_of(write_block("hill", [broken_rows()], spare)))
     == ["5 from 2026-12-02 00:00", "1 from 2026-12-02 06:00"]
 }
 
 test "a spare reading gives its own season data, and isn't listed in one whose gap it ends" {
   block =
-    write_block([rows("2026-12-02 02:00", "2026-12-02 23:00", "6.0")], ["2026-12-01 23:00,9\n"])
-  expect season_of(block, december(1, 1)) is :counted(chill, _)
+    write_block("hill", [rows("2026-12-02 02:00", "2026-12-02 23:00")], ["2026-12-01 23:00,9\n"])
+  expect season_of(block, season("2026-12-01", "2026-12-01")) is :counted(chill, _)
     and runs(chill) == ["1 from 2026-12-01 23:00"]
-  expect season_of(block, december(2, 2)) is :counted(chill, [mid])
+  expect season_of(block, season("2026-12-02", "2026-12-02")) is :counted(chill, [mid])
     and runs(chill) == []
     and filled(chill) == ["2 from 2026-12-02 00:00"]
     and mid.verdict is :short(_)
 }
 
 test "blank spare rows lengthen a record, but give no season data" {
-  block = write_block([full()], ["2026-11-30 22:00,NA\n2026-12-04 00:00,\n"])
+  block = write_block("hill", [full_rows()], ["2026-11-30 22:00,NA\n2026-12-04 00:00,\n"])
   expect refused(chill_of(block)) == ["2 from 2026-11-30 22:00", "1 from 2026-12-04 00:00"]
-  expect season_of(block, december(4, 4)) == :no_data
+  expect season_of(block, season("2026-12-04", "2026-12-04")) == :no_data
 }
 
 test "a bad spare file fails its block though no hour needs it, but a bad main one comes first" {
-  spare = full().replace("2026-12-01 00:00,6.0", "2026-12-01 00:00,warm")
-  main = full().replace("2026-12-01 07:00,6.0", "2026-12-01 07:00,warm")
+  spare = full_rows().replace("2026-12-01 00:00,6.0", "2026-12-01 00:00,warm")
+  main = full_rows().replace("2026-12-01 07:00,6.0", "2026-12-01 07:00,warm")
   words = "\"warm\" isn't a temperature from -90 to 60 °C"
-  expect "{problem_of(write_block([full()], [spare]))}" == "hill/spare/0.csv:2: {words}"
-  expect "{problem_of(write_block([main], [spare]))}" == "hill/0.csv:9: {words}"
-  expect "{problem_of(write_block([full()], [full(), main, spare]))}"
+  expect "{problem_of(write_block("hill", [full_rows()], [spare]))}"
+    == "hill/spare/0.csv:2: {words}"
+  expect "{problem_of(write_block("hill", [main], [spare]))}" == "hill/0.csv:9: {words}"
+  expect "{problem_of(write_block("hill", [full_rows()], [full_rows(), main, spare]))}"
     == "hill/spare/1.csv:9: {words}"
 }
 
 test "two spare rows that differ fail their block, though no hour needs them" {
-  hill = write_block([full()], ["2026-12-02 05:00,8.0\n", "2026-12-02 05:00,8.5\n"])
+  hill = write_block("hill", [full_rows()], ["2026-12-02 05:00,8.0\n", "2026-12-02 05:00,8.5\n"])
   expect "{problem_of(hill)}"
     == "hill/spare/0.csv:2 and hill/spare/1.csv:2 give different temperatures for 2026-12-02 05:00"
 }
 
 test "a bad file is reported before any conflict, and a main conflict before a spare one" {
-  main = [full(), "2026-12-03 00:00,7\n"]
-  expect problem_of(write_block(main, ["noon,7\n"])) is :bad_line(place, _)
+  main = [full_rows(), "2026-12-03 00:00,7\n"]
+  expect problem_of(write_block("hill", main, ["noon,7\n"])) is :bad_line(place, _)
     and "{place}" == "hill/spare/0.csv:2"
-  expect "{problem_of(write_block(main, [full(), full("7")]))}"
+  expect "{problem_of(write_block("hill", main, [full_rows(), full_rows("7")]))}"
     == "hill/0.csv:50 and hill/1.csv:2 give different temperatures for 2026-12-03 00:00"
 }
 
 test "a spare file that's missing, or names another block, fails its block" {
-  hill = Block { ..write_block([full()], []), spare_files: ["shed.csv"] }
+  hill = Block { ..write_block("hill", [full_rows()]), spare_files: ["shed.csv"] }
   expect problem_of(hill) is :unreadable("shed.csv", _)
 
   Fs.write_file("shed.csv", "block,time,temp_c\nriver,2026-12-01 00:00,4\n")
@@ -207,23 +172,23 @@ test "a spare file that's missing, or names another block, fails its block" {
 }
 
 test "a spare file can't be another block's too, whether main or spare" {
-  river = write_block([full()], [full()], "river")
+  river = write_block("river", [full_rows()], [full_rows()])
   path = each("", "./") + each("river/0.csv", "river/spare/0.csv")
-  hill = Block { ..write_block([broken()], []), spare_files: [path] }
+  hill = Block { ..write_block("hill", [broken_rows()]), spare_files: [path] }
   orchard = each([hill, river], [river, hill])
   expect accumulate(orchard, 0) fails Mixup.shared_file(_, _, _)
-  expect accumulate_by_season(orchard.map(planted), 0, [december(1, 3)]) fails Mixup.shared_file(
+  expect accumulate_by_season(orchard.map(planted), 0, [three_days()]) fails Mixup.shared_file(
     _, _, _,
   )
 }
 
 test "a file that one block lists as both main and spare is a main one" {
-  hill = write_block([broken()], [])
+  hill = write_block("hill", [broken_rows()])
   expect chill_of(Block { ..hill, spare_files: hill.files }) == chill_of(hill)
 }
 
 test "a failing disk never has a spare reading stand in for a main one, or go unused" {
-  hill = write_block([broken()], [full("8.0")])
+  hill = write_block("hill", [broken_rows()], [full_rows("8.0")])
   expected = chill_of(hill)
   simulate(() => {
     outcome = accumulate([hill], 0)[0].outcome
@@ -234,7 +199,7 @@ test "a failing disk never has a spare reading stand in for a main one, or go un
 // A call looks both paths up, then both again, and then opens each file. The spare's is the second.
 test "a spare file that's replaced during the call fails its block as a main one would" {
   sim.set_max_delay(0ms)
-  hill = write_block([full()], [full("8.0")])
+  hill = write_block("hill", [full_rows()], [full_rows("8.0")])
   Fs.write_file("new.csv", "time,temp_c\n")
   lookups = each(2..=4)
   (reports, _) = tasks.all(
@@ -249,12 +214,12 @@ test "a spare file that's replaced during the call fails its block as a main one
 }
 
 test "a file can't be shared even with a block that would fail" {
-  river = write_block([full(), "noon,7\n"], [], "river")
+  river = write_block("river", [full_rows(), "noon,7\n"])
   faulty = each(river, Block { ..river, files: ["lost.csv", "river/0.csv"] })
-  hill = Block { ..write_block([broken()], []), spare_files: ["./river/0.csv"] }
+  hill = Block { ..write_block("hill", [broken_rows()]), spare_files: ["./river/0.csv"] }
   orchard = each([hill, faulty], [faulty, hill])
   expect accumulate(orchard, 0) fails Mixup.shared_file(_, _, _)
-  expect accumulate_by_season(orchard.map(planted), 0, [december(1, 3)]) fails Mixup.shared_file(
+  expect accumulate_by_season(orchard.map(planted), 0, [three_days()]) fails Mixup.shared_file(
     _, _, _,
   )
 }

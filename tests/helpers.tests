@@ -1,0 +1,64 @@
+// Writes the station files that tests share, and puts the library's answers in words.
+
+import system { FakeDisk }
+import time
+import /src/blocks { Block }
+import /src/seasons { Season }
+import /src/totals { Chill }
+
+with Fs, Disk, FileInfo, FileControl = FakeDisk.new()
+
+// Returns a row for each hour from `first` through `last`. It doesn't use the library's own hours,
+// so that a mistake in writing them can't cancel one in reading them.
+pub fn rows(first: Str, last: Str, cell: Str = "6.0", zone: Str = "") -> Text {
+  (from, to) = (seconds_of(first), seconds_of(last))
+  List
+    .filled_by((to - from) / 3600 + 1, i => {
+      written = time.format(Moment.from_seconds(from + i * 3600))
+      "{written[..10]} {written[11..16]}{zone},{cell}\n"
+    })
+    .join("")
+}
+
+fn seconds_of(hour: Str) -> Int {
+  moment = time.parse("{hour.replace(" ", "T")}:00Z") else panic("the time is valid")
+  moment.seconds()
+}
+
+// The 72 hours of `three_days`, which are on lines 2 to 73 of a file.
+pub fn full_rows(cell: Str = "6.0") -> Text { rows("2026-12-01 00:00", "2026-12-03 23:00", cell) }
+
+// The full rows, less the first ten of the second day.
+pub fn broken_rows() -> Text {
+  full_rows().replace(rows("2026-12-02 00:00", "2026-12-02 09:00"), "")
+}
+
+pub fn with_headings(text: Str) -> Text { "time,temp_c\n{text}" }
+
+// Writes a file for each text of rows, as in hill/0.csv and hill/spare/0.csv.
+pub fn write_block(name: Str, main: [Text], spare: [Text] = []) -> Block {
+  Block { name, files: write_files(name, main), spare_files: write_files("{name}/spare", spare) }
+}
+
+fn write_files(folder: Str, texts: [Text]) -> List<Text> {
+  for i, text in texts { Fs.write_file("{folder}/{i}.csv", with_headings(text)) }
+  List.filled_by(texts.size, i => "{folder}/{i}.csv")
+}
+
+pub fn season(first: Str, last: Str) -> Season { Season { first: date(first), last: date(last) } }
+
+fn date(text: Str) -> time.Date { time.Date.parse(text) else panic("the date is valid") }
+
+pub fn three_days() -> Season { season("2026-12-01", "2026-12-03") }
+
+pub fn portions(chill: Chill) -> List<Text> { chill.days.map(day => day.portions.to_fixed(2)) }
+
+pub fn missing(chill: Chill) -> List<Int> { chill.days.map(day => day.missing_hours) }
+
+pub fn filled(chill: Chill) -> List<Text> {
+  chill.filled.map(gap => "{gap.temperatures.size} from {gap.first}")
+}
+
+pub fn refused(chill: Chill) -> List<Text> {
+  chill.refused.map(gap => "{gap.hours} from {gap.first}")
+}
