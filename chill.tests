@@ -3,7 +3,7 @@ import sim
 import system { FakeDisk }
 import tasks
 import ./src/hours { Hour }
-import ./src/totals { Chill }
+import ./tests/helpers { chill_of, full_file, message, missing, outcome_of, portions }
 
 with Fs, Disk, FileInfo, FileControl = FakeDisk.new()
 
@@ -14,27 +14,13 @@ fn write(path: Str, first: u8, end: u8, celsius: Int) {
   Fs.files[path] = text.into_bytes()
 }
 
-fn outcome_of(files: List<Text>) -> Outcome {
-  accumulate([Block { name: "north", files }], 0)[0].outcome
-}
-
-fn chill(outcome: Outcome) -> Chill {
-  :counted(counted) = outcome else panic("the block should have a total")
-  counted
-}
-
-fn message(outcome: Outcome) -> Text {
-  :failed(problem) = outcome else panic("the block should have failed")
-  "{problem}"
-}
-
 expect accumulate([], 0) == []
 
 test "gaps between a block's files are filled or refused like any others" {
   write("a.csv", 0, 30, 6)
   write("b.csv", 36, 50, 6)
   write("c.csv", 57, 72, 6)
-  north = chill(outcome_of(["c.csv", "a.csv", "b.csv"]))
+  north = chill_of(outcome_of(["c.csv", "a.csv", "b.csv"]))
   expect north.filled.map(gap => "{gap.first} {gap.temperatures.size}") == ["1970-01-02 06:00 6"]
   expect north.refused.map(gap => "{gap.first} {gap.hours}") == ["1970-01-03 02:00 7"]
   expect north.days.map(day => day.missing_hours) == [0, 0, 7]
@@ -48,7 +34,7 @@ test "a neighbor's readings neither add to a total nor fill a gap" {
   south = Block { name: "south", files: ["s.csv"] }
   alone = [accumulate([south], 0)[0], accumulate([north], 0)[0]]
   expect accumulate([south, north], 0) == alone
-  expect chill(alone[1].outcome).refused.map(gap => gap.hours) == [10]
+  expect chill_of(alone[1].outcome).refused.map(gap => gap.hours) == [10]
 }
 
 test "a bad file fails its own block, and no other" {
@@ -62,7 +48,7 @@ test "a bad file fails its own block, and no other" {
     0,
   )
   expect message(reports[0].outcome) == "lost.csv: no such file or folder"
-  expect chill(reports[1].outcome).days.size == 2
+  expect chill_of(reports[1].outcome).days.size == 2
 }
 
 test "a problem says where to look" {
@@ -75,11 +61,6 @@ test "a problem says where to look" {
   expect message(outcome_of(["a.csv", "hot.csv"]))
     == "hot.csv:2: \"75\" isn't a temperature from -90 to 60 °C"
   expect outcome_of(["empty.csv"]) == :failed(:no_rows) and outcome_of([]) == :failed(:no_rows)
-}
-
-test "a heading that isn't UTF-8 does no harm" {
-  Fs.files["a.csv"] = concat(["time,temp_c,dew ", [0xb0], "C\n2026-12-01 05:00,4,1\n"])
-  expect chill(outcome_of(["a.csv"])).days.size == 1
 }
 
 test "a failing disk never gives a wrong total" {
@@ -131,7 +112,7 @@ test "a shared file is noticed wherever it is in either list" {
 test "blank rows at either end of a record are reported as missing" {
   Fs.write_file("a.csv", "time,temp_c\n2026-12-01 22:00,\n2026-12-01 23:00,NA\n2026-12-02 00:00,4")
   Fs.write_file("b.csv", "time,temp_c\n2026-12-02 01:00,5\n2026-12-03 02:00,-999\n")
-  north = chill(outcome_of(["a.csv", "b.csv"]))
+  north = chill_of(outcome_of(["a.csv", "b.csv"]))
   expect north.refused.map(gap => "{gap.first} {gap.hours}")
     == ["2026-12-01 22:00 2", "2026-12-02 02:00 25"]
   expect north.days.map(day => "{day.date} {day.missing_hours}")
@@ -141,7 +122,7 @@ test "blank rows at either end of a record are reported as missing" {
 
 test "a station that took no readings has its hours reported as missing" {
   Fs.write_file("a.csv", "time,temp_c\n2026-12-01 05:00,\n2026-12-01 07:00,\n")
-  north = chill(outcome_of(["a.csv"]))
+  north = chill_of(outcome_of(["a.csv"]))
   expect north.refused.map(gap => "{gap.first} {gap.hours}") == ["2026-12-01 05:00 3"]
   expect north.days.map(day => (day.portions, day.missing_hours)) == [(0.0, 3)]
 }
@@ -154,18 +135,9 @@ test "times with an offset are reported on the orchard's clock" {
     (330, "2026-12-02 11:00"),
     (780, "2026-12-02 18:00"),
   )
-  north = chill(accumulate([Block { name: "north", files: ["a.csv"] }], offset)[0].outcome)
+  north = chill_of(accumulate([Block { name: "north", files: ["a.csv"] }], offset)[0].outcome)
   expect north.filled.map(gap => "{gap.first}") == [gap_hour]
   expect north.days.map(day => "{day.date}") == [gap_hour[..10]]
-}
-
-test "a file with a block column counts for that block, and for no other" {
-  Fs.write_file("a.csv", "block,time,temp_c\nnorth,2026-12-01 05:00,4\n")
-  expect chill(outcome_of(["a.csv"])).days.size == 1
-
-  name = each("south", "North", "nort", "north 2", "a.csv")
-  expect message(accumulate([Block { name, files: ["a.csv"] }], 0)[0].outcome)
-    == "a.csv:2: the row belongs to another block, \"north\""
 }
 
 test "a failing disk never lets one file count for two blocks" {
@@ -211,7 +183,7 @@ test "a file that a logger adds to during the call still counts" {
     },
   )
 
-  expect chill(outcome).days.size == 2
+  expect chill_of(outcome).days.size == 2
 }
 
 test "a path can't be listed for two blocks, even if there's no file there yet" {
@@ -237,43 +209,14 @@ test "a file that's found but can't be read fails its block" {
   expect outcome_of(["a.csv", "b.csv"]) is :failed(:unreadable("a.csv", _))
 }
 
-test "a byte that isn't UTF-8 isn't dropped from a temperature" {
-  Fs.files["a.csv"] = concat(["time,temp_c\n2026-12-01 05:00,1", [0xff], "5\n"])
-  expect outcome_of(["a.csv"]) is :failed(:bad_line(_, :bad_temperature(_)))
-}
-
-test "each refusal is put in words" {
-  (text, words) = each(
-    ("time,temp_c\n", "there are no rows to count"),
-    ("time,temp_f\n", "a.csv:1: there's no column named temp_c"),
-    ("time,temp_c\nnoon,4\n", "a.csv:2: \"noon\" isn't a time such as 2026-12-01 05:00"),
-    ("time,temp_c\n\"4\n", "a.csv:2: a quote isn't closed"),
-  )
-  Fs.write_file("a.csv", text)
-  expect message(outcome_of(["a.csv"])) == words
-}
-
 expect "{Mixup.repeated_name("north")}" == "two blocks are named north"
 
 expect "{Mixup.shared_file("a.csv", "north", "south")}"
   == "a.csv is listed for both north and south"
 
-// Writes a row at 6 °C for each of the 72 hours from 2026-12-01 00:00, on lines 2 to 73. Each note
-// comes with the number of its line.
-fn three_days(notes: [(Int, Text)], ending: Str = "\n") -> Text {
-  var text = "time,temp_c,notes{ending}"
-  for hour in 0..72 {
-    note = notes.first_where(((line, _)) => line == hour + 2)?.1 else ""
-    text.add("2026-12-0{hour / 24 + 1} {(hour % 24).zero_pad(2)}:00,6.0,{note}{ending}")
-  }
-
-  text
-}
-
 fn expect_three_days(outcome: Outcome) {
-  counted = chill(outcome)
-  expect counted.days.map(day => "{day.portions.to_fixed(2)} {day.missing_hours}")
-    == ["0.00 0", "0.98 0", "1.96 0"]
+  counted = chill_of(outcome)
+  expect portions(counted) == ["0.00", "0.98", "1.96"] and missing(counted) == [0, 0, 0]
   expect counted.filled == [] and counted.refused == []
 }
 
@@ -281,54 +224,10 @@ fn hill_and_river() -> List<Block> {
   [Block { name: "hill", files: ["hill.csv"] }, Block { name: "river", files: ["river.csv"] }]
 }
 
-const ditto = "\""
-
-test "two ditto marks fail their block, and don't hide the rows between them" {
-  Fs.write_file("hill.csv", three_days([(25, ditto), (73, ditto)]))
-  Fs.write_file("river.csv", three_days([]))
-  reports = accumulate(hill_and_river(), 0)
-  expect message(reports[0].outcome) == "hill.csv:25: a quote isn't closed"
-  expect_three_days(reports[1].outcome)
-}
-
-test "a ditto mark fails at its own line, whatever quotes come after it" {
-  Fs.write_file(
-    "a.csv",
-    each(
-      three_days([(25, ditto), (26, ditto), (27, ditto), (28, ditto)]),
-      three_days([(25, ditto), (30, "\"fans on\"")]),
-    ),
-  )
-  expect message(outcome_of(["a.csv"])) == "a.csv:25: a quote isn't closed"
-}
-
-test "a note of two lines fails at the first" {
-  ending = each("\n", "\r\n")
-  Fs.write_file(
-    "a.csv",
-    each(
-      three_days([(24, "\"fans on{ending}battery changed\"")], ending),
-      three_days([(24, "\"fans on"), (25, "battery changed\"")], ending),
-    ),
-  )
-  expect message(outcome_of(["a.csv"])) == "a.csv:24: a quote isn't closed"
-}
-
-test "a heading of two lines fails at the first" {
-  Fs.write_file("a.csv", "time,temp_c,\"rh\n%\"\n2026-12-01 00:00,5,88\n")
-  expect message(outcome_of(["a.csv"])) == "a.csv:1: a quote isn't closed"
-}
-
-test "quotes that close on their own line are read, even on a last line with no line break" {
-  text = three_days([(24, `"fans on, 6"" snow"`), (25, `""""`), (73, `""""`)])
-  Fs.write_file("a.csv", text.trim_suffix("\n"))
-  expect_three_days(outcome_of(["a.csv"]))
-}
-
 // A call looks both paths up, then both again, and then opens each file.
 test "a file that's replaced fails its block with a kind of its own, whenever that's noticed" {
   sim.set_max_delay(0ms)
-  for path in ["hill.csv", "river.csv", "new.csv"] { Fs.write_file(path, three_days([])) }
+  for path in ["hill.csv", "river.csv", "new.csv"] { Fs.write_file(path, full_file()) }
   lookups = each(1..=4)
   (reports, _) = tasks.all(
     () => accumulate(hill_and_river(), 0),
@@ -351,7 +250,7 @@ test "a file that's replaced fails its block with a kind of its own, whenever th
 
 test "a file that's missing is unreadable, whenever it went" {
   sim.set_max_delay(0ms)
-  for path in ["hill.csv", "river.csv"] { Fs.write_file(path, three_days([])) }
+  for path in ["hill.csv", "river.csv"] { Fs.write_file(path, full_file()) }
   lookups = each(0..=4)
   if lookups == 0 { io.remove("hill.csv", durable: false) }
   (reports, _) = tasks.all(

@@ -2,7 +2,8 @@
 
 import system { FakeDisk }
 import time
-import /src/blocks { Block }
+import /chill { accumulate }
+import /src/blocks { Block, Outcome }
 import /src/seasons { Season }
 import /src/totals { Chill }
 
@@ -35,6 +36,8 @@ pub fn broken_rows() -> Text {
 
 pub fn with_headings(text: Str) -> Text { "time,temp_c\n{text}" }
 
+pub fn full_file() -> Text { with_headings(full_rows()) }
+
 // Writes a file for each text of rows, as in hill/0.csv and hill/spare/0.csv.
 pub fn write_block(name: Str, main: [Text], spare: [Text] = []) -> Block {
   Block { name, files: write_files(name, main), spare_files: write_files("{name}/spare", spare) }
@@ -43,6 +46,20 @@ pub fn write_block(name: Str, main: [Text], spare: [Text] = []) -> Block {
 fn write_files(folder: Str, texts: [Text]) -> List<Text> {
   for i, text in texts { Fs.write_file("{folder}/{i}.csv", with_headings(text)) }
   List.filled_by(texts.size, i => "{folder}/{i}.csv")
+}
+
+pub fn outcome_of(files: List<Text>) -> Outcome {
+  accumulate([Block { name: "north", files }], 0)[0].outcome
+}
+
+pub fn chill_of(outcome: Outcome) -> Chill {
+  :counted(counted) = outcome else panic("the block should have a total")
+  counted
+}
+
+pub fn message(outcome: Outcome) -> Text {
+  :failed(problem) = outcome else panic("the block should have failed")
+  "{problem}"
 }
 
 pub fn season(first: Str, last: Str) -> Season { Season { first: date(first), last: date(last) } }

@@ -20,12 +20,12 @@ type Spells = List<Spell> where it.size <= 12
 // A block's weather, which begins `first` hours after the start of 1970 on the orchard's clock.
 data Weather { first: i8, spells: Spells }
 
-fn write_block(name: Str, first: Int, slots: [Int?], offset: time.Offset, seed: u64) -> Block {
-  Block { name, files: write_files(name, name, Logged { first, slots }, offset, seed) }
+fn write_weather(name: Str, first: Int, slots: [Int?], offset: time.Offset, seed: u64) -> Block {
+  Block { name, files: write_shuffled(name, name, Logged { first, slots }, offset, seed) }
 }
 
 // A logger's readings are spread over three files, out of order and with some rows repeated.
-fn write_files(
+fn write_shuffled(
   folder: Str,
   name: Str,
   logged: Logged,
@@ -108,7 +108,9 @@ test "each block's report agrees with a plain version of its own weather" (
   weathers = [north, south]
   var orchard = List<Block>()
   for i, weather in weathers {
-    orchard.push(write_block("block {i}", weather.first, plain.slots(weather.spells), offset, seed))
+    orchard.push(
+      write_weather("block {i}", weather.first, plain.slots(weather.spells), offset, seed)
+    )
   }
 
   reports = accumulate(orchard, offset)
@@ -207,7 +209,7 @@ test "each season agrees with a plain version, and with a call for that season a
   var orchard = List<Planting>()
   for i, weather in weathers {
     orchard.push(Planting {
-      block: write_block("block {i}", weather.first, slots[i], offset, seed),
+      block: write_weather("block {i}", weather.first, slots[i], offset, seed),
       varieties: [1.37, 0.41, 2.63][i..].map(requirement => Variety {
         name: "needs {requirement}",
         requirement,
@@ -255,8 +257,8 @@ test "a block with spare files agrees with a plain version, in both calls" (
 
   block = Block {
     name: "hill",
-    files: write_files("main", "hill", main, offset, seed),
-    spare_files: write_files("spare", "hill", spare, offset, seed),
+    files: write_shuffled("main", "hill", main, offset, seed),
+    spare_files: write_shuffled("spare", "hill", spare, offset, seed),
   }
 
   Logged { first, slots } = plain.backed_up(main, spare)

@@ -42,7 +42,7 @@ fn history_of(
   history(accumulate_by_season([write_planting("hill", text, varieties)], offset, seasons)[0])
 }
 
-fn chill(report: SeasonReport) -> Chill {
+fn chill_in(report: SeasonReport) -> Chill {
   :counted(counted, _) = report.outcome else panic("the season should have data")
   counted
 }
@@ -60,16 +60,18 @@ fn verdicts(report: SeasonReport) -> List<Text> {
 
 test "a season starts from zero, and the call without seasons doesn't" {
   report = history_of(long_rows(), [three_days()], [early, mid, late]).seasons[0]
-  expect chill(report).days.map(day => "{day.date}") == ["2026-12-01", "2026-12-02", "2026-12-03"]
-  expect portions(chill(report)) == ["0.00", "0.98", "1.96"] and missing(chill(report)) == [0, 0, 0]
-  expect chill(report).filled == [] and refused(chill(report)) == []
+  expect chill_in(report).days.map(day => "{day.date}")
+    == ["2026-12-01", "2026-12-02", "2026-12-03"]
+  expect portions(chill_in(report)) == ["0.00", "0.98", "1.96"]
+    and missing(chill_in(report)) == [0, 0, 0]
+  expect chill_in(report).filled == [] and refused(chill_in(report)) == []
   expect verdicts(report) == [
     "Early met at 2026-12-02 04:00, 0 missing",
     "Mid met at 2026-12-03 08:00, 0 missing",
     "Late short by 0.54",
   ]
 
-  exact = Variety { name: "Exact", requirement: chill(report).days[2].portions }
+  exact = Variety { name: "Exact", requirement: chill_in(report).days[2].portions }
   expect verdicts(history_of(long_rows(), [three_days()], [exact]).seasons[0])
     == ["Exact met at 2026-12-03 08:00, 0 missing"]
 
@@ -82,9 +84,9 @@ test "seasons may overlap and come in any order" {
   asked = [season("2026-12-02", "2026-12-04"), three_days(), season("2026-12-01", "2026-12-01")]
   hill = history_of(long_rows(), asked, [mid])
   expect hill.seasons.map(report => report.season) == asked
-  expect portions(chill(hill.seasons[0])) == ["0.00", "0.98", "1.96"]
+  expect portions(chill_in(hill.seasons[0])) == ["0.00", "0.98", "1.96"]
   expect hill.seasons[1] == history_of(long_rows(), [three_days()], [mid]).seasons[0]
-  expect portions(chill(hill.seasons[2])) == ["0.00"]
+  expect portions(chill_in(hill.seasons[2])) == ["0.00"]
   expect hill.seasons.flat_map(verdicts) == [
     "Mid met at 2026-12-04 08:00, 0 missing",
     "Mid met at 2026-12-03 08:00, 0 missing",
@@ -96,15 +98,15 @@ test "seasons may overlap and come in any order" {
 test "a filled gap across a season's start is listed whole, and counts from the start" {
   text = "2026-11-30 21:00,1.0\n" + rows("2026-12-01 03:00", "2026-12-03 23:00", "7.0")
   report = history_of(text, [three_days()]).seasons[0]
-  expect chill(report).filled.map(gap => "{gap.first} {gap.before} {gap.after}")
+  expect chill_in(report).filled.map(gap => "{gap.first} {gap.before} {gap.after}")
     == ["2026-11-30 22:00 1.000 7.000"]
-  expect chill(report).filled[0].temperatures == [2, 3, 4, 5, 6]
-  expect portions(chill(report)) == ["0.00", "1.01", "2.00"]
-  expect missing(chill(report)) == [0, 0, 0] and refused(chill(report)) == []
+  expect chill_in(report).filled[0].temperatures == [2, 3, 4, 5, 6]
+  expect portions(chill_in(report)) == ["0.00", "1.01", "2.00"]
+  expect missing(chill_in(report)) == [0, 0, 0] and refused(chill_in(report)) == []
 
   measured = "2026-12-01 00:00,4\n2026-12-01 01:00,5\n2026-12-01 02:00,6\n"
     + rows("2026-12-01 03:00", "2026-12-03 23:00", "7.0")
-  expect chill(report).days == chill(history_of(measured, [three_days()]).seasons[0]).days
+  expect chill_in(report).days == chill_in(history_of(measured, [three_days()]).seasons[0]).days
 }
 
 test "a long gap across a season's edge is refused, by its hours inside" {
@@ -112,9 +114,10 @@ test "a long gap across a season's edge is refused, by its hours inside" {
     + rows("2026-12-01 03:00", "2026-12-03 21:00")
     + rows("2026-12-04 05:00", "2026-12-10 23:00")
   report = history_of(text, [three_days()], [mid, late]).seasons[0]
-  expect chill(report).filled == []
-  expect refused(chill(report)) == ["3 from 2026-12-01 00:00", "2 from 2026-12-03 22:00"]
-  expect portions(chill(report)) == ["0.00", "0.98", "1.96"] and missing(chill(report)) == [3, 0, 2]
+  expect chill_in(report).filled == []
+  expect refused(chill_in(report)) == ["3 from 2026-12-01 00:00", "2 from 2026-12-03 22:00"]
+  expect portions(chill_in(report)) == ["0.00", "0.98", "1.96"]
+    and missing(chill_in(report)) == [3, 0, 2]
   expect verdicts(report)
     == ["Mid met at 2026-12-03 11:00, 3 missing", "Late unsure by 0.54, 5 missing"]
 }
@@ -123,9 +126,9 @@ test "hours before the first row and after the last are refused, along with blan
   text =
     rows("2026-12-02 00:00", "2026-12-02 04:00", "") + rows("2026-12-02 05:00", "2026-12-04 20:00")
   report = history_of(text, [season("2026-12-01", "2026-12-05")], [mid]).seasons[0]
-  expect refused(chill(report)) == ["29 from 2026-12-01 00:00", "27 from 2026-12-04 21:00"]
-  expect portions(chill(report)) == ["0.00", "0.00", "0.98", "1.96", "1.96"]
-  expect missing(chill(report)) == [24, 5, 0, 3, 24]
+  expect refused(chill_in(report)) == ["29 from 2026-12-01 00:00", "27 from 2026-12-04 21:00"]
+  expect portions(chill_in(report)) == ["0.00", "0.00", "0.98", "1.96", "1.96"]
+  expect missing(chill_in(report)) == [24, 5, 0, 3, 24]
   expect verdicts(report) == ["Mid met at 2026-12-04 13:00, 29 missing"]
 }
 
@@ -143,7 +146,7 @@ test "each winter is counted apart, and a bad line outside them all fails its ow
   expect reports.map(report => report.block) == ["hill", "river"]
 
   hill = history(reports[0])
-  expect hill.seasons[..3].map(report => portions(chill(report))[2]) == ["1.96", "0.00", "0.98"]
+  expect hill.seasons[..3].map(report => portions(chill_in(report))[2]) == ["1.96", "0.00", "0.98"]
   expect hill.seasons[..3].flat_map(verdicts) == [
     "Mid met at 2023-12-03 08:00, 0 missing",
     "Mid short by 1.50",
@@ -158,8 +161,9 @@ test "each winter is counted apart, and a bad line outside them all fails its ow
 test "a season is on the orchard's clock" {
   text = rows("2026-12-01 00:00", "2026-12-03 23:00", zone: "Z")
   report = history_of(text, [three_days()], offset: -480).seasons[0]
-  expect portions(chill(report)) == ["0.00", "0.98", "1.96"] and missing(chill(report)) == [0, 0, 8]
-  expect refused(chill(report)) == ["8 from 2026-12-03 16:00"] and verdicts(report) == []
+  expect portions(chill_in(report)) == ["0.00", "0.98", "1.96"]
+    and missing(chill_in(report)) == [0, 0, 8]
+  expect refused(chill_in(report)) == ["8 from 2026-12-03 16:00"] and verdicts(report) == []
 }
 
 test "neither blank rows nor readings just outside a season are data" {
@@ -171,7 +175,7 @@ test "neither blank rows nor readings just outside a season are data" {
 test "the calendar's first and last days can be seasons" {
   asked = [season("0000-01-01", "0000-01-01"), season("9999-12-31", "9999-12-31")]
   expect history_of("0000-01-01 00:00,6\n9999-12-31 23:00,6\n", asked).seasons
-      .map(report => refused(chill(report)))
+      .map(report => refused(chill_in(report)))
     == [["23 from 0000-01-01 01:00"], ["23 from 9999-12-31 00:00"]]
 }
 
@@ -223,7 +227,7 @@ test "a mistake in the seasons fails the call, before any file is touched" {
 
 test "a season may have 366 days" {
   hill = history_of("2028-02-29 12:00,6\n", [season("2027-09-01", "2028-08-31")])
-  expect chill(hill.seasons[0]).days.size == 366
+  expect chill_in(hill.seasons[0]).days.size == 366
 }
 
 test "a mistake in any block's varieties fails the call, before any file is touched" {

@@ -11,15 +11,13 @@ import /src/seasons { Season, SeasonOutcome }
 import /src/totals { Chill }
 import /src/varieties { Variety }
 import ./helpers {
-  broken_rows, filled, full_rows, portions, refused, rows, season, three_days, write_block,
+  broken_rows, chill_of, filled, full_rows, portions, refused, rows, season, three_days,
+  write_block,
 }
 
 with Fs, Disk, FileInfo, FileControl = FakeDisk.new()
 
-fn chill_of(block: Block) -> Chill {
-  :counted(chill) = accumulate([block], 0)[0].outcome else panic("the block should have a total")
-  chill
-}
+fn block_chill(block: Block) -> Chill { chill_of(accumulate([block], 0)[0].outcome) }
 
 fn planted(block: Block) -> Planting {
   Planting { block, varieties: [Variety { name: "Mid", requirement: 1.5 }] }
@@ -46,12 +44,12 @@ fn problem_of(hill: Block) -> Problem {
 }
 
 test "a long outage takes the spare readings" {
-  hill = chill_of(write_block("hill", [broken_rows()], [full_rows("8.0")]))
+  hill = block_chill(write_block("hill", [broken_rows()], [full_rows("8.0")]))
   expect portions(hill) == ["0.00", "1.01", "1.97"]
   expect filled(hill) == [] and refused(hill) == []
   expect runs(hill) == ["10 from 2026-12-02 00:00"]
 
-  alone = chill_of(write_block("hill", [broken_rows()]))
+  alone = block_chill(write_block("hill", [broken_rows()]))
   expect portions(alone) == ["0.00", "0.00", "0.98"]
   expect refused(alone) == ["10 from 2026-12-02 00:00"] and runs(alone) == []
 }
@@ -59,17 +57,18 @@ test "a long outage takes the spare readings" {
 test "a short outage takes them too, and an hour with a main reading never does" {
   (first, last) = ("2026-12-02 00:00", "2026-12-02 02:00")
   main = full_rows().replace(rows(first, last), rows(first, last, "NA"))
-  hill = chill_of(write_block("hill", [main], [full_rows("12.0")]))
+  hill = block_chill(write_block("hill", [main], [full_rows("12.0")]))
   expect portions(hill) == ["0.00", "0.96", "1.94"] and filled(hill) == []
   expect runs(hill) == ["3 from 2026-12-02 00:00"]
 
-  unbroken = chill_of(write_block("hill", [full_rows()], [full_rows("12.0")]))
+  unbroken = block_chill(write_block("hill", [full_rows()], [full_rows("12.0")]))
   expect portions(unbroken) == ["0.00", "0.98", "1.96"] and runs(unbroken) == []
 }
 
 test "one spare reading can split a long gap into two that are filled" {
-  hill =
-    chill_of(write_block("hill", [broken_rows()], ["2026-12-02 04:00,9.0\n2026-12-02 05:00,NA\n"]))
+  hill = block_chill(
+    write_block("hill", [broken_rows()], ["2026-12-02 04:00,9.0\n2026-12-02 05:00,NA\n"])
+  )
   expect runs(hill) == ["1 from 2026-12-02 04:00"]
   expect filled(hill) == ["4 from 2026-12-02 00:00", "5 from 2026-12-02 05:00"]
   expect hill.filled[0].temperatures == [6.6, 7.2, 7.8, 8.4]
@@ -78,7 +77,7 @@ test "one spare reading can split a long gap into two that are filled" {
 }
 
 test "what's left of a gap is refused if it's still long" {
-  hill = chill_of(write_block("hill", [broken_rows()], ["2026-12-02 01:00,9.0\n"]))
+  hill = block_chill(write_block("hill", [broken_rows()], ["2026-12-02 01:00,9.0\n"]))
   expect runs(hill) == ["1 from 2026-12-02 01:00"]
   expect filled(hill) == ["1 from 2026-12-02 00:00"] and hill.filled[0].temperatures == [7.5]
   expect refused(hill) == ["8 from 2026-12-02 02:00"]
@@ -91,7 +90,7 @@ test "spare rows lengthen a record, and count toward its seasons" {
     [rows("2026-12-01 00:00", "2026-12-02 11:00")],
     [rows("2026-12-02 00:00", "2026-12-04 05:00", "8.0")],
   )
-  hill = chill_of(block)
+  hill = block_chill(block)
   expect portions(hill) == ["0.00", "0.98", "1.98", "1.98"]
   expect runs(hill) == ["42 from 2026-12-02 12:00"]
 
@@ -106,7 +105,7 @@ test "spare rows lengthen a record, and count toward its seasons" {
 
 test "a block may have only spare rows, but it needs some row" {
   main: List<Text> = each([], [""])
-  hill = chill_of(write_block("hill", main, [full_rows()]))
+  hill = block_chill(write_block("hill", main, [full_rows()]))
   expect portions(hill) == ["0.00", "0.98", "1.96"]
   expect runs(hill) == ["72 from 2026-12-01 00:00"]
   expect problem_of(write_block("hill", main, [""])) == :no_rows
@@ -117,7 +116,7 @@ test "a run may come from several files, but a filled hour ends it" {
     rows("2026-12-02 02:00", "2026-12-02 04:00", "8.0") + "2026-12-02 06:00,8.0\n",
     rows("2026-12-02 00:00", "2026-12-02 02:00", "8.0"),
   ]
-  expect runs(chill_of(write_block("hill", [broken_rows()], spare)))
+  expect runs(block_chill(write_block("hill", [broken_rows()], spare)))
     == ["5 from 2026-12-02 00:00", "1 from 2026-12-02 06:00"]
 }
 
@@ -134,7 +133,7 @@ test "a spare reading gives its own season data, and isn't listed in one whose g
 
 test "blank spare rows lengthen a record, but give no season data" {
   block = write_block("hill", [full_rows()], ["2026-11-30 22:00,NA\n2026-12-04 00:00,\n"])
-  expect refused(chill_of(block)) == ["2 from 2026-11-30 22:00", "1 from 2026-12-04 00:00"]
+  expect refused(block_chill(block)) == ["2 from 2026-11-30 22:00", "1 from 2026-12-04 00:00"]
   expect season_of(block, season("2026-12-04", "2026-12-04")) == :no_data
 }
 
@@ -184,12 +183,12 @@ test "a spare file can't be another block's too, whether main or spare" {
 
 test "a file that one block lists as both main and spare is a main one" {
   hill = write_block("hill", [broken_rows()])
-  expect chill_of(Block { ..hill, spare_files: hill.files }) == chill_of(hill)
+  expect block_chill(Block { ..hill, spare_files: hill.files }) == block_chill(hill)
 }
 
 test "a failing disk never has a spare reading stand in for a main one, or go unused" {
   hill = write_block("hill", [broken_rows()], [full_rows("8.0")])
-  expected = chill_of(hill)
+  expected = block_chill(hill)
   simulate(() => {
     outcome = accumulate([hill], 0)[0].outcome
     expect outcome == :counted(expected) or outcome is :failed(:unreadable(_, _))
