@@ -1,9 +1,7 @@
-import io
-import sim
 import system { FakeDisk }
 import tasks
 import ./src/hours { Hour }
-import ./tests/helpers { chill_of, full_file, message, missing, outcome_of, portions }
+import ./tests/helpers { chill_of, message, outcome_of }
 
 with Fs, Disk, FileInfo, FileControl = FakeDisk.new()
 
@@ -158,34 +156,6 @@ test "a file that can't be looked up fails its block, even if it can be read" {
   expect outcome_of(["a.csv"]) is :counted(_)
 }
 
-test "a file that's moved to another block during the call doesn't count for that block" {
-  write("n.csv", 0, 40, 6)
-  write("s.csv", 0, 40, 20)
-  orchard = [Block { name: "north", files: ["n.csv"] }, Block { name: "south", files: ["s.csv"] }]
-  (reports, _) = tasks.all(
-    () => accumulate(orchard, 0),
-    () => {
-      while FileInfo.stat.calls.size < 2 { _ = tasks.sleep(0s) }
-      io.rename("n.csv", "s.csv", durable: false)
-    },
-  )
-
-  expect reports[1].outcome == :failed(:replaced("s.csv"))
-}
-
-test "a file that a logger adds to during the call still counts" {
-  write("a.csv", 0, 24, 6)
-  (outcome, _) = tasks.all(
-    () => outcome_of(["a.csv"]),
-    () => {
-      while FileInfo.stat.calls.size < 1 { _ = tasks.sleep(0s) }
-      Fs.files["a.csv"].extend("1970-01-02 00:00,6\n")
-    },
-  )
-
-  expect chill_of(outcome).days.size == 2
-}
-
 test "a path can't be listed for two blocks, even if there's no file there yet" {
   orchard = [Block { name: "north", files: ["a.csv"] }, Block { name: "south", files: ["a.csv"] }]
   expect accumulate(orchard, 0) fails Mixup.shared_file("a.csv", "north", "south")
@@ -213,54 +183,3 @@ expect "{Mixup.repeated_name("north")}" == "two blocks are named north"
 
 expect "{Mixup.shared_file("a.csv", "north", "south")}"
   == "a.csv is listed for both north and south"
-
-fn expect_three_days(outcome: Outcome) {
-  counted = chill_of(outcome)
-  expect portions(counted) == ["0.00", "0.98", "1.96"] and missing(counted) == [0, 0, 0]
-  expect counted.filled == [] and counted.refused == []
-}
-
-fn hill_and_river() -> List<Block> {
-  [Block { name: "hill", files: ["hill.csv"] }, Block { name: "river", files: ["river.csv"] }]
-}
-
-// A call looks both paths up, then both again, and then opens each file.
-test "a file that's replaced fails its block with a kind of its own, whenever that's noticed" {
-  sim.set_max_delay(0ms)
-  for path in ["hill.csv", "river.csv", "new.csv"] { Fs.write_file(path, full_file()) }
-  lookups = each(1..=4)
-  (reports, _) = tasks.all(
-    () => accumulate(hill_and_river(), 0),
-    () => {
-      while FileInfo.stat.calls.size < lookups { _ = tasks.sleep(0s) }
-      io.rename("new.csv", "hill.csv", durable: false)
-    },
-  )
-
-  expect reports[0].outcome == :failed(:replaced("hill.csv"))
-  expect message(reports[0].outcome)
-    == "hill.csv: the file was replaced during the call, so try again"
-  expect_three_days(reports[1].outcome)
-
-  // The second lookup is the third in all. If that noticed the change, hill's file isn't opened.
-  expect Disk.open.calls.size == if lookups < 3 { 1 } else { 2 }
-
-  for report in accumulate(hill_and_river(), 0) { expect_three_days(report.outcome) }
-}
-
-test "a file that's missing is unreadable, whenever it went" {
-  sim.set_max_delay(0ms)
-  for path in ["hill.csv", "river.csv"] { Fs.write_file(path, full_file()) }
-  lookups = each(0..=4)
-  if lookups == 0 { io.remove("hill.csv", durable: false) }
-  (reports, _) = tasks.all(
-    () => accumulate(hill_and_river(), 0),
-    () => {
-      while FileInfo.stat.calls.size < lookups { _ = tasks.sleep(0s) }
-      if lookups > 0 { io.remove("hill.csv", durable: false) }
-    },
-  )
-
-  expect reports[0].outcome == :failed(:unreadable("hill.csv", "hill.csv: no such file or folder"))
-  expect_three_days(reports[1].outcome)
-}

@@ -5,11 +5,127 @@ import io
 import sim
 import system { FakeDisk }
 import tasks
-import /chill { Report, accumulate }
-import /src/blocks { Block }
+import /chill { Report, accumulate, accumulate_by_season }
+import /src/blocks { Block, Outcome, Planting }
 import /src/hours { Hour }
+import /src/varieties { Variety }
+import ./helpers {
+  chill_of, full_file, full_rows, message, missing, outcome_of, portions, rows, three_days,
+  with_headings, write_block,
+}
 
 with Fs, Disk, FileInfo, FileControl = FakeDisk.new()
+
+// Makes the call, and runs `change` beside it once it has begun `lookups` lookups. A call looks up
+// each of its paths, then each again, and then opens each file.
+fn race<T, E>(call: fn() -> T fails E, lookups: Int, change: concurrent fn() fails E) -> T fails E {
+  earlier = FileInfo.stat.calls.size
+  (result, _) = tasks.all(
+    () => call(),
+    () => {
+      while FileInfo.stat.calls.size < earlier + lookups { _ = tasks.sleep(0s) }
+      change()
+    },
+  )
+
+  result
+}
+
+// Renames a new file into the place of an old one, as most sync programs do.
+fn replace_file(path: Path, contents: Str) {
+  Fs.write_file("new.csv", contents)
+  io.rename("new.csv", path, durable: false)
+}
+
+fn write_hill_and_river(text: Text = full_rows()) -> List<Block> {
+  sim.set_max_delay(0ms)
+  [write_block("hill", [text]), write_block("river", [text])]
+}
+
+fn expect_full_total(outcome: Outcome) {
+  counted = chill_of(outcome)
+  expect portions(counted) == ["0.00", "0.98", "1.96"] and missing(counted) == [0, 0, 0]
+  expect counted.filled == [] and counted.refused == []
+}
+
+test "a file that's replaced fails its block with a kind of its own, whenever that's noticed" {
+  orchard = write_hill_and_river()
+  lookups = each(1..=4)
+  reports =
+    race(() => accumulate(orchard, 0), lookups, () => replace_file("hill/0.csv", full_file()))
+  expect reports[0].outcome == :failed(:replaced("hill/0.csv"))
+  expect message(reports[0].outcome)
+    == "hill/0.csv: the file was replaced during the call, so try again"
+  expect_full_total(reports[1].outcome)
+
+  // The second lookup is the third in all. If that noticed the change, hill's file isn't opened.
+  expect Disk.open.calls.size == if lookups < 3 { 1 } else { 2 }
+
+  for report in accumulate(orchard, 0) { expect_full_total(report.outcome) }
+}
+
+test "a file that's replaced fails its own block, and changes no other's seasons" {
+  text = rows("2026-11-20 00:00", "2026-12-10 23:00")
+  blocks = write_hill_and_river(text)
+  orchard = [
+    Planting { block: blocks[0], varieties: [Variety { name: "Mid", requirement: 1.5 }] },
+    Planting { block: blocks[1], varieties: [Variety { name: "Late", requirement: 2.5 }] },
+  ]
+  reports = race(
+    () => accumulate_by_season(orchard, 0, [three_days()]),
+    each(1..=4),
+    () => replace_file("hill/0.csv", with_headings(text)),
+  )
+
+  expect reports[0].outcome == :failed(:replaced("hill/0.csv"))
+  expect reports[1].outcome is :counted(_)
+  expect reports[1] == accumulate_by_season(orchard, 0, [three_days()])[1]
+}
+
+// The spare file's first lookup is the second in all.
+test "a spare file that's replaced during the call fails its block as a main one would" {
+  sim.set_max_delay(0ms)
+  hill = write_block("hill", [full_rows()], [full_rows("8.0")])
+  reports = race(
+    () => accumulate([hill], 0),
+    each(2..=4),
+    () => replace_file("hill/spare/0.csv", with_headings("")),
+  )
+
+  expect reports[0].outcome == :failed(:replaced("hill/spare/0.csv"))
+}
+
+test "a file that's missing is unreadable, whenever it went" {
+  orchard = write_hill_and_river()
+  lookups = each(0..=4)
+  if lookups == 0 { io.remove("hill/0.csv", durable: false) }
+  reports = race(() => accumulate(orchard, 0), lookups, () => {
+    if lookups > 0 { io.remove("hill/0.csv", durable: false) }
+  })
+
+  expect reports[0].outcome
+    == :failed(:unreadable("hill/0.csv", "hill/0.csv: no such file or folder"))
+  expect_full_total(reports[1].outcome)
+}
+
+test "a file that's moved to another block during the call doesn't count for that block" {
+  orchard = [write_block("hill", [full_rows()]), write_block("river", [full_rows("20.0")])]
+  reports = race(
+    () => accumulate(orchard, 0),
+    2,
+    () => io.rename("hill/0.csv", "river/0.csv", durable: false),
+  )
+
+  expect reports[1].outcome == :failed(:replaced("river/0.csv"))
+}
+
+test "a file that a logger adds to during the call still counts" {
+  Fs.write_file("a.csv", with_headings(rows("2026-12-01 00:00", "2026-12-01 23:00")))
+  outcome =
+    race(() => outcome_of(["a.csv"]), 1, () => { Fs.files["a.csv"].extend("2026-12-02 00:00,6\n") })
+
+  expect chill_of(outcome).days.size == 2
+}
 
 // Files 0 and 1 are the first block's, 2 and 3 the second's, and 4 and 5 the third's.
 const file_count = 6
@@ -89,19 +205,14 @@ test "however files are moved or linked, a block gets its own total or none" (
 ) {
   orchard = write_orchard()
   undisturbed = accumulate(orchard, 0)
-  earlier_lookups = FileInfo.stat.calls.size
-  (reports, _) = tasks.all(
-    () => accumulate(orchard, 0),
-    () => {
-      while FileInfo.stat.calls.size < earlier_lookups + file_count { _ = tasks.sleep(0s) }
-      for redirect in redirects {
-        wait_turns(redirect.delay)
+  reports = race(() => accumulate(orchard, 0), file_count, () => {
+    for redirect in redirects {
+      wait_turns(redirect.delay)
 
-        // An earlier step may have moved the file away, or left a link's name in use.
-        redirect.carry_out() catch io.Error { reason: :missing | :exists, .. } {}
-      }
-    },
-  )
+      // An earlier step may have moved the file away, or left a link's name in use.
+      redirect.carry_out() catch io.Error { reason: :missing | :exists, .. } {}
+    }
+  })
 
   // Either path may be left with no file, or with a link that leads nowhere.
   touched = redirects.flat_map(step => [step.from, step.to])
@@ -122,15 +233,10 @@ test "a new file that gets another's old inode isn't taken for a shared file" {
   orchard = write_orchard()
   undisturbed = accumulate(orchard, 0)
   old_inode = io.stat(path_of(0))?.inode
-  earlier_lookups = FileInfo.stat.calls.size
-  (reports, _) = tasks.all(
-    () => accumulate(orchard, 0),
-    () => {
-      while FileInfo.stat.calls.size == earlier_lookups { _ = tasks.sleep(0s) }
-      sync(0)
-      sync(5)
-    },
-  )
+  reports = race(() => accumulate(orchard, 0), 1, () => {
+    sync(0)
+    sync(5)
+  })
 
   expect io.stat(path_of(5))?.inode == old_inode
   expect reports[0].outcome == :failed(:replaced("data/0.csv"))
@@ -142,17 +248,14 @@ test "a sync never fails the call, or a block whose files it left alone" (
 ) {
   orchard = write_orchard()
   undisturbed = accumulate(orchard, 0)
-  (reports, _) = tasks.all(
-    () => accumulate(orchard, 0),
-    () => {
-      // One run of a sync program replaces each file once at most.
-      var synced = Set<FileNumber>()
-      for (delay, file) in steps {
-        wait_turns(delay)
-        if synced.add(file) { sync(file) }
-      }
-    },
-  )
+  reports = race(() => accumulate(orchard, 0), 0, () => {
+    // One run of a sync program replaces each file once at most.
+    var synced = Set<FileNumber>()
+    for (delay, file) in steps {
+      wait_turns(delay)
+      if synced.add(file) { sync(file) }
+    }
+  })
 
   // This sync removes a file before it puts the new one in its place.
   synced = steps.map(((_, file)) => file)
@@ -164,16 +267,12 @@ test "a sync that renames new files into place never makes a block unreadable" (
 ) {
   orchard = write_orchard()
   undisturbed = accumulate(orchard, 0)
-  (reports, _) = tasks.all(
-    () => accumulate(orchard, 0),
-    () => {
-      for (delay, file) in steps {
-        wait_turns(delay)
-        Fs.write_file("data/new", contents_of(file))
-        io.rename("data/new", path_of(file), durable: false)
-      }
-    },
-  )
+  reports = race(() => accumulate(orchard, 0), 0, () => {
+    for (delay, file) in steps {
+      wait_turns(delay)
+      replace_file(path_of(file), contents_of(file))
+    }
+  })
 
   expect_unharmed(reports, undisturbed, steps.map(((_, file)) => file), missing: [])
   expect accumulate(orchard, 0) == undisturbed

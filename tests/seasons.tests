@@ -1,7 +1,5 @@
 // Calls the library by season, on files that are written out hour by hour.
 
-import io
-import sim
 import system { FakeDisk }
 import tasks
 import time
@@ -12,9 +10,7 @@ import /src/requests { BadRequest }
 import /src/seasons { History, Season, SeasonReport, Tally }
 import /src/totals { Chill }
 import /src/varieties { Variety }
-import ./helpers {
-  full_rows, missing, portions, refused, rows, season, three_days, with_headings, write_block,
-}
+import ./helpers { full_rows, missing, portions, refused, rows, season, three_days, write_block }
 
 with Fs, Disk, FileInfo, FileControl = FakeDisk.new()
 
@@ -281,25 +277,4 @@ test "a failing disk never gives a wrong verdict" {
     reports = accumulate_by_season(orchard, 0, [three_days()])
     expect reports == expected or reports[0].outcome is :failed(:unreadable("hill/0.csv", _))
   })
-}
-
-// A call looks both paths up, then both again, and then opens each file.
-test "a file that's replaced fails its own block, and changes no other's seasons" {
-  sim.set_max_delay(0ms)
-  orchard = [
-    write_planting("hill", long_rows(), [mid]),
-    write_planting("river", long_rows(), [late]),
-  ]
-  Fs.write_file("new.csv", with_headings(long_rows()))
-  lookups = each(1..=4)
-  (reports, _) = tasks.all(
-    () => accumulate_by_season(orchard, 0, [three_days()]),
-    () => {
-      while FileInfo.stat.calls.size < lookups { _ = tasks.sleep(0s) }
-      io.rename("new.csv", "hill/0.csv", durable: false)
-    },
-  )
-
-  expect reports[0].outcome == :failed(:replaced("hill/0.csv"))
-  expect history(reports[1]) == history(accumulate_by_season(orchard, 0, [three_days()])[1])
 }

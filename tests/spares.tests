@@ -1,9 +1,6 @@
 // Calls the library on blocks that have spare files.
 
-import io
-import sim
 import system { FakeDisk }
-import tasks
 import /chill { accumulate, accumulate_by_season }
 import /src/blocks { Block, Planting, Problem }
 import /src/listings { Mixup }
@@ -193,23 +190,6 @@ test "a failing disk never has a spare reading stand in for a main one, or go un
     outcome = accumulate([hill], 0)[0].outcome
     expect outcome == :counted(expected) or outcome is :failed(:unreadable(_, _))
   })
-}
-
-// A call looks both paths up, then both again, and then opens each file. The spare's is the second.
-test "a spare file that's replaced during the call fails its block as a main one would" {
-  sim.set_max_delay(0ms)
-  hill = write_block("hill", [full_rows()], [full_rows("8.0")])
-  Fs.write_file("new.csv", "time,temp_c\n")
-  lookups = each(2..=4)
-  (reports, _) = tasks.all(
-    () => accumulate([hill], 0),
-    () => {
-      while FileInfo.stat.calls.size < lookups { _ = tasks.sleep(0s) }
-      io.rename("new.csv", "hill/spare/0.csv", durable: false)
-    },
-  )
-
-  expect reports[0].outcome == :failed(:replaced("hill/spare/0.csv"))
 }
 
 test "a file can't be shared even with a block that would fail" {
