@@ -9,21 +9,26 @@ import /src/totals { Chill }
 
 with Fs, Disk, FileInfo, FileControl = FakeDisk.new()
 
-// Returns a row for each hour from `first` through `last`. It doesn't use the library's own hours,
-// so that a mistake in writing them can't cancel one in reading them.
+// Returns a row for each hour from `first` through `last`.
 pub fn rows(first: Str, last: Str, cell: Str = "6.0", zone: Str = "") -> Text {
-  (from, to) = (seconds_of(first), seconds_of(last))
-  List
-    .filled_by((to - from) / 3600 + 1, i => {
-      written = time.format(Moment.from_seconds(from + i * 3600))
-      "{written[..10]} {written[11..16]}{zone},{cell}\n"
-    })
-    .join("")
+  numbered_rows(hour_number(first), hour_number(last) + 1, cell, zone)
 }
 
-fn seconds_of(hour: Str) -> Int {
+// This doesn't use the library's own hours, so a mistake in writing them can't cancel one in
+// reading them.
+fn numbered_rows(first: Int, end: Int, cell: Str, zone: Str = "") -> Text {
+  var text = ""
+  for hour in first..end {
+    written = time.format(Moment.from_seconds(hour * 3600))
+    text.add("{written[..10]} {written[11..16]}{zone},{cell}\n")
+  }
+
+  text
+}
+
+fn hour_number(hour: Str) -> Int {
   moment = time.parse("{hour.replace(" ", "T")}:00Z") else panic("the time is valid")
-  moment.seconds()
+  moment.seconds() / 3600
 }
 
 // The 72 hours of `three_days`, which are on lines 2 to 73 of a file.
@@ -37,6 +42,11 @@ pub fn broken_rows() -> Text {
 pub fn with_headings(text: Str) -> Text { "time,temp_c\n{text}" }
 
 pub fn full_file() -> Text { with_headings(full_rows()) }
+
+// Writes a file with a row for each hour from `first` up to `end`, counted from the start of 1970.
+pub fn write_hours(path: Str, first: u8, end: u8, celsius: Int) {
+  Fs.write_file(path, with_headings(numbered_rows(first, end, "{celsius}")))
+}
 
 // Writes a file for each text of rows, as in hill/0.csv and hill/spare/0.csv.
 pub fn write_block(name: Str, main: [Text], spare: [Text] = []) -> Block {

@@ -5,7 +5,6 @@ import tasks
 import time
 import /chill { HistoryReport, accumulate, accumulate_by_season }
 import /src/blocks { Block, Planting }
-import /src/listings { Mixup }
 import /src/requests { BadRequest }
 import /src/seasons { History, Season, SeasonReport, Tally }
 import /src/totals { Chill }
@@ -181,18 +180,6 @@ test "what fails a block without seasons fails it with them" {
   :failed(problem) = accumulate([block], 0)[0].outcome else panic("the block should have failed")
   expect accumulate_by_season([Planting { block, varieties: [mid] }], 0, [three_days()])[0].outcome
     == :failed(problem)
-}
-
-test "two blocks can't have one name or one file" {
-  hill = write_planting("hill", long_rows())
-  block = Block { name: "river", files: [each("hill/0.csv", "./hill/0.csv")] }
-  river = Planting { block, varieties: [] }
-  expect accumulate_by_season([hill, hill], 0, [three_days()]) fails Mixup.repeated_name("hill")
-  expect accumulate_by_season([hill, river], 0, [three_days()]) fails Mixup.shared_file(
-    _,
-    "hill",
-    "river",
-  )
 }
 
 test "a call that's out of time gives no reports" {

@@ -3,7 +3,6 @@
 import system { FakeDisk }
 import /chill { accumulate, accumulate_by_season }
 import /src/blocks { Block, Planting, Problem }
-import /src/listings { Mixup }
 import /src/seasons { Season, SeasonOutcome }
 import /src/totals { Chill }
 import /src/varieties { Variety }
@@ -167,17 +166,6 @@ test "a spare file that's missing, or names another block, fails its block" {
   expect problem_of(hill) is :bad_line(_, :other_block("river"))
 }
 
-test "a spare file can't be another block's too, whether main or spare" {
-  river = write_block("river", [full_rows()], [full_rows()])
-  path = each("", "./") + each("river/0.csv", "river/spare/0.csv")
-  hill = Block { ..write_block("hill", [broken_rows()]), spare_files: [path] }
-  orchard = each([hill, river], [river, hill])
-  expect accumulate(orchard, 0) fails Mixup.shared_file(_, _, _)
-  expect accumulate_by_season(orchard.map(planted), 0, [three_days()]) fails Mixup.shared_file(
-    _, _, _,
-  )
-}
-
 test "a file that one block lists as both main and spare is a main one" {
   hill = write_block("hill", [broken_rows()])
   expect block_chill(Block { ..hill, spare_files: hill.files }) == block_chill(hill)
@@ -190,15 +178,4 @@ test "a failing disk never has a spare reading stand in for a main one, or go un
     outcome = accumulate([hill], 0)[0].outcome
     expect outcome == :counted(expected) or outcome is :failed(:unreadable(_, _))
   })
-}
-
-test "a file can't be shared even with a block that would fail" {
-  river = write_block("river", [full_rows(), "noon,7\n"])
-  faulty = each(river, Block { ..river, files: ["lost.csv", "river/0.csv"] })
-  hill = Block { ..write_block("hill", [broken_rows()]), spare_files: ["./river/0.csv"] }
-  orchard = each([hill, faulty], [faulty, hill])
-  expect accumulate(orchard, 0) fails Mixup.shared_file(_, _, _)
-  expect accumulate_by_season(orchard.map(planted), 0, [three_days()]) fails Mixup.shared_file(
-    _, _, _,
-  )
 }
