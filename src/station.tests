@@ -122,17 +122,16 @@ test "other columns make no difference, whatever they hold within a line" (
   }
 }
 
-test "a line break is refused in a column that's used too, and in a row that's otherwise empty" {
+test "an LF or a CR alone is refused in a column that's used too, and in an otherwise empty row" {
+  (mark, reason) = each(("\n", "a quote isn't closed"), ("\r", "a CR isn't followed by an LF"))
   row = each(
-    "\"north\n\",1970-01-01 02:00,4",
-    "north,\"1970-01-01 02:00\n\",4",
-    "north,1970-01-01 02:00,\"\n4\"",
-    ",,\"\n\"",
+    "\"north{mark}\",1970-01-01 02:00,4",
+    "north,\"1970-01-01 02:00{mark}\",4",
+    "north,1970-01-01 02:00,\"{mark}4\"",
+    ",,\"{mark}\"",
   )
-  expect read("block,time,temp_c\n{row}\n") fails BadLine {
-    line: 2,
-    fault: :bad_csv("a quote isn't closed"),
-  }
+  text = "block,time,temp_c\n{row}\n"
+  expect read(text) fails BadLine { line: 2, fault: :bad_csv(found) } and found == reason
 }
 
 test "a file fails for its first fault, even if a later line has another" {
@@ -140,19 +139,6 @@ test "a file fails for its first fault, even if a later line has another" {
     each(("\"", "a quote isn't closed"), ("6\" snow", "an unquoted cell contains a quote"))
   text = "time,temp_c,note\n1970-01-01 02:00,4,{note}\n1970-01-01 03:00,4,\"fans on\"\n"
   expect read(text) fails BadLine { line: 2, fault: :bad_csv(found) } and found == reason
-}
-
-test "a CR alone is refused in a column that's used too, and in a row that's otherwise empty" {
-  row = each(
-    "\"north\r\",1970-01-01 02:00,4",
-    "north,\"1970-01-01 02:00\r\",4",
-    "north,1970-01-01 02:00,\"\r4\"",
-    ",,\"\r\"",
-  )
-  expect read("block,time,temp_c\n{row}\n") fails BadLine {
-    line: 2,
-    fault: :bad_csv("a CR isn't followed by an LF"),
-  }
 }
 
 test "a column that's used can't be repeated, since the two might disagree" {
@@ -209,7 +195,7 @@ test "each line is a row of its own, or the file fails at the first that isn't" 
   for i, line in [headings] + readings {
     ending = if line.is_crlf { "\r\n" } else { "\n" }
     if line.has_empty_row_before {
-      text.add(if i == 0 { ending } else { ",,{ending}" })
+      text.add(",,{ending}")
       number += 1
     }
 
