@@ -1,25 +1,18 @@
 //! Runs the built caller.
 
-use std::fs;
-use std::path::{Path, PathBuf};
-use std::process::{Command, Output};
+mod common;
+
+use common::{run, run_on, Folder};
 
 const SAMPLE: &str = concat!(env!("CARGO_MANIFEST_DIR"), "/../../sample");
-
-fn run(args: &[&str]) -> Output {
-    Command::new(env!("CARGO_BIN_EXE_chill-report"))
-        .args(args)
-        .output()
-        .unwrap()
-}
 
 // The totals were checked against a separate calculation of the published equations.
 #[test]
 fn prints_the_sample_orchard() {
     let output = run(&[SAMPLE, "-480"]);
-    assert!(output.status.success());
+    assert_eq!(output.code, 0);
     assert_eq!(
-        String::from_utf8(output.stdout).unwrap(),
+        output.totals,
         "\
 hill
   2026-12-01   0.00
@@ -49,31 +42,24 @@ fn bad_arguments_print_no_totals() {
     ];
     for (args, code) in cases {
         let output = run(args);
-        assert_eq!(output.status.code(), Some(code), "{args:?}");
+        assert_eq!(output.code, code, "{args:?}");
         assert!(
-            output.stdout.is_empty() && !output.stderr.is_empty(),
+            output.totals.is_empty() && !output.errors.is_empty(),
             "{args:?}"
         );
     }
 }
 
-fn run_sample_with(options: &str) -> Output {
-    let args: Vec<_> = [SAMPLE, "-480"]
-        .into_iter()
-        .chain(options.split(' '))
-        .collect();
-    run(&args)
-}
-
 #[test]
 fn prints_the_sample_orchard_by_season() {
-    let output = run_sample_with(
-        "--season 2026-12-01 2026-12-04 --season 2025-12-01 2025-12-04 \
+    let output = run_on(
+        SAMPLE,
+        "-480 --season 2026-12-01 2026-12-04 --season 2025-12-01 2025-12-04 \
          --variety hill Mid 1.5 --variety hill Late 3 --variety river Late 3",
     );
-    assert!(output.status.success());
+    assert_eq!(output.code, 0);
     assert_eq!(
-        String::from_utf8(output.stdout).unwrap(),
+        output.totals,
         "\
 hill, 2026-12-01 to 2026-12-04
   2026-12-01   0.00
@@ -124,33 +110,14 @@ fn a_bad_season_or_variety_is_named_and_prints_no_totals() {
         ),
     ];
     for (options, code, words) in cases {
-        let output = run_sample_with(options);
-        let errors = String::from_utf8(output.stderr).unwrap();
-        assert_eq!(output.status.code(), Some(code), "{options}");
+        let output = run_on(SAMPLE, &format!("-480 {options}"));
+        let errors = output.errors;
+        assert_eq!(output.code, code, "{options}");
         assert!(
-            output.stdout.is_empty() && errors.contains(words),
+            output.totals.is_empty() && errors.contains(words),
             "{errors}"
         );
     }
-}
-
-/// Writes an orchard of these files, each given as its path and its rows.
-fn write_orchard(test: &str, files: &[(&str, &str)]) -> PathBuf {
-    let name = format!("{test}-{}", std::process::id());
-    let folder = Path::new(env!("CARGO_TARGET_TMPDIR")).join(name);
-    for (path, rows) in files {
-        let path = folder.join(path);
-        fs::create_dir_all(path.parent().unwrap()).unwrap();
-        fs::write(path, format!("time,temp_c\n{rows}")).unwrap();
-    }
-    folder
-}
-
-fn run_on(test: &str, files: &[(&str, &str)], offset: &str) -> Output {
-    let folder = write_orchard(test, files);
-    let output = run(&[folder.to_str().unwrap(), offset]);
-    fs::remove_dir_all(folder).unwrap();
-    output
 }
 
 #[test]
@@ -160,10 +127,10 @@ fn prints_times_on_the_orchards_clock() {
         ("hill/B.CSV", "2026-12-02T06:00Z,6\n2026-12-02T08:00Z,\n"),
         ("hill/notes.txt", "not a station's file\n"),
     ];
-    let output = run_on("clock", &files, "-480");
-    assert!(output.status.success());
+    let output = Folder::with("clock", &files).report("-480");
+    assert_eq!(output.code, 0);
     assert_eq!(
-        String::from_utf8(output.stdout).unwrap(),
+        output.totals,
         "\
 hill
   2026-12-01   0.00  (1 h missing)
@@ -180,10 +147,10 @@ fn a_failed_block_is_named_and_the_others_are_printed() {
         ("hill/a.csv", "2026-12-01 00:00,75\n"),
         ("river/a.csv", "2026-12-01 00:00,4\n"),
     ];
-    let output = run_on("failed", &files, "0");
-    assert_eq!(output.status.code(), Some(1));
-    assert_eq!(output.stdout, b"river\n  2026-12-01   0.00\n");
-    let errors = String::from_utf8(output.stderr).unwrap();
+    let output = Folder::with("failed", &files).report("0");
+    assert_eq!(output.code, 1);
+    assert_eq!(output.totals, "river\n  2026-12-01   0.00\n");
+    let errors = output.errors;
     assert!(errors.starts_with("hill has no total: "), "{errors}");
     assert!(errors.contains("a.csv:2: \"75\""), "{errors}");
 }
@@ -194,14 +161,13 @@ fn a_block_whose_folder_cannot_be_reached_is_named() {
     // The link leads to a disk that isn't mounted, to itself, or through a file.
     for target in ["unmounted/hill", "hill", "notes.txt/hill"] {
         let files = [("river/a.csv", "2026-12-01 00:00,4\n"), ("notes.txt", "")];
-        let folder = write_orchard("unreachable", &files);
+        let folder = Folder::with("unreachable", &files);
         std::os::unix::fs::symlink(target, folder.join("hill")).unwrap();
-        let output = run(&[folder.to_str().unwrap(), "0"]);
-        fs::remove_dir_all(folder).unwrap();
+        let output = folder.report("0");
 
-        assert_eq!(output.status.code(), Some(1), "{target}");
-        assert_eq!(output.stdout, b"river\n  2026-12-01   0.00\n");
-        let errors = String::from_utf8(output.stderr).unwrap();
+        assert_eq!(output.code, 1, "{target}");
+        assert_eq!(output.totals, "river\n  2026-12-01   0.00\n");
+        let errors = output.errors;
         assert!(errors.starts_with("hill has no total: "), "{errors}");
         assert_eq!(errors.lines().count(), 1, "{errors}");
     }
@@ -213,26 +179,19 @@ fn a_failed_block_is_named_by_season_too() {
         ("hill/a.csv", "2020-01-01 00:00,75\n"),
         ("river/a.csv", "2026-12-01 00:00,4\n"),
     ];
-    let folder = write_orchard("failed-season", &files);
-    let output = run(&[
-        folder.to_str().unwrap(),
-        "0",
-        "--season",
-        "2026-12-01",
-        "2026-12-01",
-    ]);
-    fs::remove_dir_all(folder).unwrap();
+    let folder = Folder::with("failed-season", &files);
+    let output = folder.report("0 --season 2026-12-01 2026-12-01");
 
-    assert_eq!(output.status.code(), Some(1));
+    assert_eq!(output.code, 1);
     assert_eq!(
-        String::from_utf8(output.stdout).unwrap(),
+        output.totals,
         "\
 river, 2026-12-01 to 2026-12-01
   2026-12-01   0.00  (23 h missing)
   refused 23 h from 2026-12-01 01:00
 "
     );
-    let errors = String::from_utf8(output.stderr).unwrap();
+    let errors = output.errors;
     assert!(errors.starts_with("hill has no total: "), "{errors}");
 }
 
@@ -241,9 +200,9 @@ river, 2026-12-01 to 2026-12-01
 fn prints_the_hours_that_were_taken_from_spare_files() {
     let sample = format!("{SAMPLE}-with-spare");
     let output = run(&[&sample, "-480"]);
-    assert!(output.status.success());
+    assert_eq!(output.code, 0);
     assert_eq!(
-        String::from_utf8(output.stdout).unwrap(),
+        output.totals,
         "\
 river
   2026-12-01   0.00
@@ -257,9 +216,9 @@ river
     );
 
     let output = run(&[&sample, "-480", "--season", "2026-12-03", "2026-12-04"]);
-    assert!(output.status.success());
+    assert_eq!(output.code, 0);
     assert_eq!(
-        String::from_utf8(output.stdout).unwrap(),
+        output.totals,
         "\
 river, 2026-12-03 to 2026-12-04
   2026-12-03   0.00
@@ -278,10 +237,10 @@ fn spare_files_are_the_station_files_in_a_folder_named_spare() {
         ("river/a.csv", "2026-12-01 00:00,4\n"),
         ("river/spare", "2026-12-01 01:00,4\n"),
     ];
-    let output = run_on("spare", &files, "0");
-    assert!(output.status.success());
+    let output = Folder::with("spare", &files).report("0");
+    assert_eq!(output.code, 0);
     assert_eq!(
-        String::from_utf8(output.stdout).unwrap(),
+        output.totals,
         "\
 hill
   2026-12-01   0.00
@@ -296,29 +255,13 @@ river
 #[test]
 fn a_block_whose_spare_folder_cannot_be_reached_is_named() {
     let row = "2026-12-01 00:00,4\n";
-    let folder = write_orchard("lost-spare", &[("hill/a.csv", row), ("river/a.csv", row)]);
+    let folder = Folder::with("lost-spare", &[("hill/a.csv", row), ("river/a.csv", row)]);
     std::os::unix::fs::symlink("unmounted/shed", folder.join("hill/spare")).unwrap();
-    let output = run(&[folder.to_str().unwrap(), "0"]);
-    fs::remove_dir_all(folder).unwrap();
+    let output = folder.report("0");
 
-    assert_eq!(output.status.code(), Some(1));
-    assert_eq!(output.stdout, b"river\n  2026-12-01   0.00\n");
-    let errors = String::from_utf8(output.stderr).unwrap();
+    assert_eq!(output.code, 1);
+    assert_eq!(output.totals, "river\n  2026-12-01   0.00\n");
+    let errors = output.errors;
     assert!(errors.starts_with("hill has no total: "), "{errors}");
     assert!(errors.contains("hill/spare"), "{errors}");
-}
-
-#[cfg(unix)]
-#[test]
-fn two_blocks_cannot_share_a_spare_folder() {
-    let row = "2026-12-01 00:00,4\n";
-    let folder = write_orchard("shared", &[("hill/spare/a.csv", row), ("river/a.csv", row)]);
-    std::os::unix::fs::symlink("../hill/spare", folder.join("river/spare")).unwrap();
-    let output = run(&[folder.to_str().unwrap(), "0"]);
-    fs::remove_dir_all(folder).unwrap();
-
-    assert_eq!(output.status.code(), Some(1));
-    assert!(output.stdout.is_empty());
-    let errors = String::from_utf8(output.stderr).unwrap();
-    assert!(errors.contains("for both hill and river"), "{errors}");
 }

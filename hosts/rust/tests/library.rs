@@ -1,8 +1,10 @@
 //! Calls the library on real files, as a grower's app would.
 
+mod common;
+
+use common::{full_rows, Folder};
 use std::fmt::Write;
 use std::future::Future;
-use std::path::{Path, PathBuf};
 use std::process::Command;
 use std::sync::Arc;
 use std::task::{Context, Wake, Waker};
@@ -14,54 +16,27 @@ use stet_chill::{
     Variety,
 };
 
-/// A folder for one test's files, which is removed when the test ends.
-struct Folder(PathBuf);
-
-impl Folder {
-    fn new(test: &str) -> Folder {
-        let name = format!("{test}-{}", std::process::id());
-        let path = Path::new(env!("CARGO_TARGET_TMPDIR")).join(name);
-        fs::create_dir_all(&path).unwrap();
-        Folder(path)
-    }
-
-    fn path(&self, name: &str) -> String {
-        self.0.join(name).to_str().unwrap().into()
-    }
-
-    fn write(&self, name: &str, rows: &str) -> String {
-        fs::write(self.path(name), format!("time,temp_c\n{rows}")).unwrap();
-        self.path(name)
-    }
-
-    /// Writes a block's files for November to February, one for each day, at a steady temperature.
-    fn winter(&self, name: &str, celsius: i32) -> Block {
-        let mut files = Vec::new();
-        for (month, days) in [
-            ("2026-11", 30),
-            ("2026-12", 31),
-            ("2027-01", 31),
-            ("2027-02", 28),
-        ] {
-            for day in 1..=days {
-                let mut rows = String::new();
-                for hour in 0..24 {
-                    writeln!(rows, "{month}-{day:02} {hour:02}:00,{celsius}").unwrap();
-                }
-                files.push(self.write(&format!("{name}-{month}-{day}.csv"), &rows));
+/// Writes a block's files for November to February, one for each day, at a steady temperature.
+fn write_winter(folder: &Folder, name: &str, celsius: i32) -> Block {
+    let mut files = Vec::new();
+    for (month, days) in [
+        ("2026-11", 30),
+        ("2026-12", 31),
+        ("2027-01", 31),
+        ("2027-02", 28),
+    ] {
+        for day in 1..=days {
+            let mut rows = String::new();
+            for hour in 0..24 {
+                writeln!(rows, "{month}-{day:02} {hour:02}:00,{celsius}").unwrap();
             }
-        }
-        Block {
-            name: name.into(),
-            files,
-            spare_files: Vec::new(),
+            files.push(folder.write(&format!("{name}-{month}-{day}.csv"), &rows));
         }
     }
-}
-
-impl Drop for Folder {
-    fn drop(&mut self) {
-        fs::remove_dir_all(&self.0).unwrap();
+    Block {
+        name: name.into(),
+        files,
+        spare_files: Vec::new(),
     }
 }
 
@@ -84,7 +59,7 @@ fn chill(report: &Report) -> &Chill {
 fn a_large_orchard_gives_each_block_its_own_total() {
     let folder = Folder::new("large");
     let orchard: Vec<_> = (0..50)
-        .map(|n| folder.winter(&format!("b{n}"), [6, 14][n % 2]))
+        .map(|n| write_winter(&folder, &format!("b{n}"), [6, 14][n % 2]))
         .collect();
 
     let reports = block_on(accumulate(&orchard, -480)).unwrap();
@@ -103,7 +78,8 @@ fn a_large_orchard_gives_each_block_its_own_total() {
 #[test]
 fn calls_on_several_threads_keep_their_blocks_apart() {
     let folder = Folder::new("threads");
-    let orchards = [2, 6, 12, 14].map(|celsius| [folder.winter(&format!("b{celsius}"), celsius)]);
+    let orchards =
+        [2, 6, 12, 14].map(|celsius| [write_winter(&folder, &format!("b{celsius}"), celsius)]);
     let alone = orchards
         .each_ref()
         .map(|orchard| block_on(accumulate(orchard, 0)).unwrap());
@@ -129,7 +105,7 @@ fn a_call_gives_way_between_files_and_can_be_dropped() {
     let folder = Folder::new("waits");
     // The call gives way about once a millisecond, and these 2,400 files take some tens of them.
     let orchard: Vec<_> = (0..20)
-        .map(|n| folder.winter(&format!("b{n}"), 6))
+        .map(|n| write_winter(&folder, &format!("b{n}"), 6))
         .collect();
     let waker = Waker::from(Arc::new(IgnoreWakes));
 
@@ -284,9 +260,7 @@ fn a_link_made_during_the_call_does_not_count_for_two_blocks() {
 #[test]
 fn an_app_can_tell_when_to_call_again() {
     let folder = Folder::new("again");
-    let rows: String = (0..72)
-        .map(|hour| format!("2026-12-0{} {:02}:00,6.0\n", hour / 24 + 1, hour % 24))
-        .collect();
+    let rows = full_rows();
     let [hill, river, new] = ["hill.csv", "river.csv", "new"].map(|name| folder.write(name, &rows));
     let orchard = [block("hill", &hill), block("river", &river)];
     let totals = |report: &Report| -> Vec<String> {

@@ -1,55 +1,37 @@
-//! Runs the built caller on orchards in which a block is faulty, and may share a file with another.
+//! Runs the built caller on orchards in which blocks share a file, or are faulty, or both.
 #![cfg(unix)]
 
+mod common;
+
+use common::{broken_rows, full_rows, rows, write_station, Folder, Output};
 use std::ffi::OsStr;
 use std::fs;
 use std::os::unix::ffi::OsStrExt;
 use std::os::unix::fs::{symlink, PermissionsExt};
 use std::path::{Path, PathBuf};
-use std::process::{Command, Output};
+use std::process::Command;
 
-/// Writes a row at 6 °C for each of these hours, counted from 2026-12-01 00:00.
-fn write_station(path: &Path, hours: impl Iterator<Item = u32>) {
-    let rows: String = hours
-        .map(|hour| format!("2026-12-0{} {:02}:00,6.0\n", hour / 24 + 1, hour % 24))
-        .collect();
-    fs::create_dir_all(path.parent().unwrap()).unwrap();
-    fs::write(path, format!("time,temp_c\n{rows}")).unwrap();
+fn write_hill_and_river(test: &str) -> Folder {
+    Folder::with(
+        test,
+        &[
+            ("hill/a.csv", &broken_rows()),
+            ("river/a.csv", &full_rows()),
+        ],
+    )
 }
 
-/// River has three whole days, and hill lacks the first ten hours of the second.
-fn write_hill_and_river(test: &str) -> PathBuf {
-    let name = format!("{test}-{}", std::process::id());
-    let folder = Path::new(env!("CARGO_TARGET_TMPDIR")).join(name);
-    write_station(&folder.join("hill/a.csv"), (0..24).chain(34..72));
-    write_station(&folder.join("river/a.csv"), 0..72);
-    folder
-}
-
-fn run(folder: &Path, options: &str) -> Output {
-    Command::new(env!("CARGO_BIN_EXE_chill-report"))
-        .arg(folder)
-        .args(options.split(' '))
-        .output()
-        .unwrap()
-}
-
-/// Runs the caller without seasons and then with one, and removes the orchard.
-fn run_both_ways(folder: PathBuf) -> [Output; 2] {
+/// Runs the caller without seasons and then with one.
+fn run_both_ways(folder: &Folder) -> [Output; 2] {
     let by_season = "0 --season 2026-12-01 2026-12-03 --variety hill Mid 1.5";
-    let outputs = ["0", by_season].map(|options| run(&folder, options));
-    for block in fs::read_dir(&folder).unwrap() {
-        fs::set_permissions(block.unwrap().path(), fs::Permissions::from_mode(0o700)).unwrap();
-    }
-    fs::remove_dir_all(folder).unwrap();
-    outputs
+    ["0", by_season].map(|options| folder.report(options))
 }
 
-fn expect_shared(folder: PathBuf, blocks: &str) {
+fn expect_shared(folder: &Folder, blocks: &str) {
     for output in run_both_ways(folder) {
-        let errors = String::from_utf8(output.stderr).unwrap();
-        assert_eq!(String::from_utf8(output.stdout).unwrap(), "", "{errors}");
-        assert_eq!(output.status.code(), Some(1), "{errors}");
+        let errors = output.errors;
+        assert_eq!(output.totals, "", "{errors}");
+        assert_eq!(output.code, 1, "{errors}");
         assert!(errors.contains(&format!("for both {blocks}\n")), "{errors}");
     }
 }
@@ -59,11 +41,24 @@ fn not_utf8() -> &'static Path {
 }
 
 #[test]
+fn two_blocks_cannot_share_a_spare_folder() {
+    let row = "2026-12-01 00:00,4\n";
+    let folder = Folder::with("shared", &[("hill/spare/a.csv", row), ("river/a.csv", row)]);
+    symlink("../hill/spare", folder.join("river/spare")).unwrap();
+    let output = folder.report("0");
+
+    assert_eq!(output.code, 1);
+    assert!(output.totals.is_empty());
+    let errors = output.errors;
+    assert!(errors.contains("for both hill and river"), "{errors}");
+}
+
+#[test]
 fn a_dead_spare_link_does_not_hide_a_shared_file() {
     let folder = write_hill_and_river("dead-link");
     symlink("../river", folder.join("hill/spare")).unwrap();
     symlink("unmounted", folder.join("river/spare")).unwrap();
-    expect_shared(folder, "hill and river");
+    expect_shared(&folder, "hill and river");
 }
 
 #[test]
@@ -73,7 +68,7 @@ fn a_name_that_is_not_utf8_does_not_hide_a_shared_file() {
         let river = folder.join("river");
         fs::copy(river.join("a.csv"), river.join(not_utf8())).unwrap();
         fs::hard_link(river.join(shared), folder.join("hill/b.csv")).unwrap();
-        expect_shared(folder, "hill and river");
+        expect_shared(&folder, "hill and river");
     }
 }
 
@@ -97,10 +92,10 @@ hill, all seasons
 "
         ),
     ];
-    for (output, expected) in run_both_ways(folder).into_iter().zip(expected) {
-        assert_eq!(output.status.code(), Some(1));
-        assert_eq!(String::from_utf8(output.stdout).unwrap(), expected);
-        let errors = String::from_utf8(output.stderr).unwrap();
+    for (output, expected) in run_both_ways(&folder).into_iter().zip(expected) {
+        assert_eq!(output.code, 1);
+        assert_eq!(output.totals, expected);
+        let errors = output.errors;
         assert!(errors.starts_with("river has no total: "), "{errors}");
         assert_eq!(errors.lines().count(), 1, "{errors}");
     }
@@ -146,7 +141,7 @@ impl Layout {
 
     /// Gives the block its fault, and returns the path for its file.
     fn prepare(self, block: &Path) -> PathBuf {
-        let write_at = |name| write_station(&block.join(OsStr::from_bytes(name)), 0..1);
+        let write_at = |name| write_station(&block.join(OsStr::from_bytes(name)), &rows(0..1));
         match self.fault {
             None => {}
             Some(Fault::DeadSpareLink) => symlink("unmounted", block.join("spare")).unwrap(),
@@ -162,13 +157,13 @@ impl Layout {
 }
 
 /// Returns the orchard, with a sound third block, and the paths for hill's file and river's.
-fn lay_out(test: &str, hill: Layout, river: Layout) -> (PathBuf, PathBuf, PathBuf) {
+fn lay_out(test: &str, hill: Layout, river: Layout) -> (Folder, PathBuf, PathBuf) {
     println!("hill: {hill:?}, river: {river:?}");
     let folder = write_hill_and_river(test);
-    write_station(&folder.join("valley/a.csv"), 0..72);
+    write_station(&folder.join("valley/a.csv"), &full_rows());
     let hills = hill.prepare(&folder.join("hill"));
     let rivers = river.prepare(&folder.join("river"));
-    write_station(&rivers, 0..72);
+    write_station(&rivers, &full_rows());
     (folder, hills, rivers)
 }
 
@@ -179,7 +174,7 @@ fn a_shared_file_stops_the_run_whatever_is_wrong_with_either_block() {
             for link in [fs::hard_link, symlink] {
                 let (folder, hills, rivers) = lay_out("linked", hill, river);
                 link(rivers, hills).unwrap();
-                expect_shared(folder, "hill and river");
+                expect_shared(&folder, "hill and river");
             }
         }
     }
@@ -198,10 +193,10 @@ fn with_no_shared_file_just_the_faulty_blocks_fail() {
                 ("valley", false),
             ];
             let code = i32::from(hill.is_faulty() || river.is_faulty());
-            for output in run_both_ways(folder) {
-                let totals = String::from_utf8(output.stdout).unwrap();
-                let errors = String::from_utf8(output.stderr).unwrap();
-                assert_eq!(output.status.code(), Some(code), "{errors}");
+            for output in run_both_ways(&folder) {
+                let totals = output.totals;
+                let errors = output.errors;
+                assert_eq!(output.code, code, "{errors}");
                 for (name, is_faulty) in blocks {
                     assert_eq!(totals.contains(name), !is_faulty, "{totals}{errors}");
                     assert_eq!(errors.contains(&format!("{name} has no total")), is_faulty);
@@ -217,7 +212,7 @@ fn a_block_whose_own_name_is_not_utf8_is_named_for_a_shared_file() {
     let river = folder.join(OsStr::from_bytes(b"rivi\xe8re"));
     fs::rename(folder.join("river"), &river).unwrap();
     symlink(river, folder.join("hill/spare")).unwrap();
-    expect_shared(folder, "hill and rivi\u{fffd}re");
+    expect_shared(&folder, "hill and rivi\u{fffd}re");
 }
 
 // Root can list any folder, so this only tells something when another user runs it.
@@ -225,10 +220,13 @@ fn a_block_whose_own_name_is_not_utf8_is_named_for_a_shared_file() {
 fn spare_files_are_checked_even_if_the_folder_above_cannot_be_listed() {
     let folder = write_hill_and_river("unlisted");
     let river = folder.join("river");
-    write_station(&river.join("spare/a.csv"), 0..72);
+    write_station(&river.join("spare/a.csv"), &full_rows());
     symlink("../river/spare", folder.join("hill/spare")).unwrap();
     fs::set_permissions(&river, fs::Permissions::from_mode(0o300)).unwrap();
-    expect_shared(folder, "hill and river");
+    expect_shared(&folder, "hill and river");
+
+    // The folder has to be listed to be removed.
+    fs::set_permissions(&river, fs::Permissions::from_mode(0o700)).unwrap();
 }
 
 #[test]
@@ -236,11 +234,10 @@ fn a_faulty_blocks_varieties_do_not_stop_the_run() {
     let folder = write_hill_and_river("varieties");
     symlink("unmounted", folder.join("river/spare")).unwrap();
     let options = "0 --season 2026-12-01 2026-12-03 --variety river Mid 0";
-    let output = run(&folder, options);
-    fs::remove_dir_all(folder).unwrap();
+    let output = folder.report(options);
 
-    assert_eq!(output.status.code(), Some(1));
-    assert!(output.stdout.starts_with(b"hill, 2026-12-01"));
+    assert_eq!(output.code, 1);
+    assert!(output.totals.starts_with("hill, 2026-12-01"));
 }
 
 // Opening the pipe would wait for a writer, and hold up hill's total.
@@ -250,8 +247,8 @@ fn a_faulty_blocks_files_are_not_read() {
     symlink("unmounted", folder.join("river/spare")).unwrap();
     let pipe = folder.join("river/0.csv");
     assert!(Command::new("mkfifo").arg(pipe).status().unwrap().success());
-    for output in run_both_ways(folder) {
-        assert_eq!(output.status.code(), Some(1));
-        assert!(output.stdout.starts_with(b"hill"));
+    for output in run_both_ways(&folder) {
+        assert_eq!(output.code, 1);
+        assert!(output.totals.starts_with("hill"));
     }
 }
