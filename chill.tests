@@ -3,7 +3,9 @@
 
 import system { FakeDisk }
 import tasks
-import ./tests/helpers { chill_of, message, outcome_of, write_hours }
+import ./tests/helpers {
+  chill_of, filled, message, missing, outcome_of, refused, with_headings, write_hours,
+}
 
 with Fs, Disk, FileInfo, FileControl = FakeDisk.new()
 
@@ -17,6 +19,18 @@ test "gaps between a block's files are filled or refused like any others" {
   expect north.filled.map(gap => "{gap.first} {gap.temperatures.size}") == ["1970-01-02 06:00 6"]
   expect north.refused.map(gap => "{gap.first} {gap.hours}") == ["1970-01-03 02:00 7"]
   expect north.days.map(day => day.missing_hours) == [0, 0, 7]
+}
+
+test "a gap is counted in whole hours, after each time has gone to the nearest one" {
+  Fs.write_file("a.csv", with_headings("2026-12-01 00:30,5.0\n2026-12-01 08:29,12.0\n"))
+  bridged = chill_of(outcome_of(["a.csv"]))
+  expect filled(bridged) == ["6 from 2026-12-01 02:00"]
+  expect bridged.filled[0].temperatures == [6, 7, 8, 9, 10, 11]
+  expect refused(bridged) == [] and missing(bridged) == [0]
+
+  Fs.write_file("a.csv", with_headings("2026-12-01 00:29,5.0\n2026-12-01 08:29,12.0\n"))
+  apart = chill_of(outcome_of(["a.csv"]))
+  expect filled(apart) == [] and refused(apart) == ["7 from 2026-12-01 01:00"]
 }
 
 test "a neighbor's readings neither add to a total nor fill a gap" {

@@ -10,12 +10,12 @@ import ./helpers { chill_of, full_file, message, missing, outcome_of, portions, 
 
 with Fs, Disk, FileInfo, FileControl = FakeDisk.new()
 
-// Lists the file for hill, as a main file and as a spare one, and reads it in both calls. Returns
-// hill's days or its problem, which have to be the same each time.
-fn answer(contents: [u8], offset: time.Offset = 0) -> Text {
+// Lists the file for a block, as a main file and as a spare one, and reads it in both calls.
+// Returns the block's days or its problem, which have to be the same each time.
+fn answer(contents: [u8], offset: time.Offset = 0, name: Str = "hill") -> Text {
   Fs.write_file("a.csv", contents)
-  main = Block { name: "hill", files: ["a.csv"] }
-  spare = Block { name: "hill", files: [], spare_files: ["a.csv"] }
+  main = Block { name, files: ["a.csv"] }
+  spare = Block { name, files: [], spare_files: ["a.csv"] }
   given = whole_answer(main, offset)
   expect whole_answer(spare, offset) == given
   expect season_answer(main, offset) == given and season_answer(spare, offset) == given
@@ -80,6 +80,22 @@ test "a file with a block column counts for that block, and for no other" {
 // The full file, with a first column that has the same cell in every row.
 fn with_column(heading: List<u8>, cell: Text) -> List<u8> {
   concat([heading, ",", full_file().lines().join("\n{cell},"), "\n"])
+}
+
+// Every character here is one byte in Latin-1.
+fn latin1(text: Str) -> List<u8> { text.char_list().map(c => u8(Int(c))) }
+
+test "a block's name with an accent matches in UTF-8, and not in Latin-1" {
+  text = with_column(concat(["block"]), "côte").utf8_lossy()
+  expect answer(text, name: "côte") == full_answer
+  expect answer(latin1(text), name: "côte")
+    == "a.csv:2: the row belongs to another block, \"c\u{fffd}te\""
+}
+
+test "a no-break space after temp_c is ignored in UTF-8, and not in Latin-1" {
+  text = full_file().replace("temp_c", "temp_c\u{a0}")
+  expect answer(text) == full_answer
+  expect answer(latin1(text)) == "a.csv:1: there's no column named temp_c"
 }
 
 test "an invisible character in the block heading doesn't let another block's rows count" {
@@ -215,6 +231,16 @@ test "a CR alone fails its line, even inside quotes" {
   expect answer(with_notes([(line, "\"a b\"")], "\r\n")) == full_answer
 }
 
+test "no other character is taken for a line break" {
+  expect answer(with_notes([(25, "fans\u{2028}on\u{85}all\u{c}night")])) == full_answer
+}
+
+test "a second reading in an hour has to agree with the first" {
+  expect answer(full_file() + "2026-12-01 05:15,6.0\n") == full_answer
+  expect answer(full_file() + "2026-12-01 05:15,6.1\n")
+    == "a.csv:7 and a.csv:74 give different temperatures for 2026-12-01 05:00"
+}
+
 test "a time written with a dash is refused, and isn't moved by hours" {
   expect answer(full_file().replace(":00", "-00"), -480)
     == "a.csv:2: \"2026-12-01 00-00\" isn't a time such as 2026-12-01 05:00"
@@ -243,6 +269,11 @@ test "empty rows above the headings are skipped, and still count as lines" {
   expect answer(concat([above, full_file()])) == full_answer
   expect answer(concat([above, full_file().replace_first("6.0", "x")]))
     == "a.csv:{first_row}: \"x\" isn't a temperature from -90 to 60 °C"
+}
+
+test "a byte-order mark below the headings isn't an empty row" {
+  expect answer(full_file().replace("temp_c\n", "temp_c\n\u{feff}\n"))
+    == "a.csv:2: {csv.ErrorKind.wrong_cell_count.message()}"
 }
 
 test "a file of only empty rows fails as an empty file does" {

@@ -5,6 +5,7 @@ import tasks
 import time
 import /chill { HistoryReport, accumulate, accumulate_by_season }
 import /src/blocks { Block, Planting }
+import /src/listings { Mixup }
 import /src/requests { BadRequest }
 import /src/seasons { History, Season, SeasonReport, Tally }
 import /src/totals { Chill }
@@ -228,6 +229,30 @@ test "a mistake in any block's varieties fails the call, before any file is touc
     [three_days()],
     "hill lists Mid twice",
   )
+}
+
+test "a call's seasons are checked first, then its varieties, and then its files" {
+  hill = write_planting("hill", full_rows(), [mid])
+  wrong = Planting { ..hill, varieties: [Variety { ..mid, requirement: 0.0 }] }
+  river = Planting { block: Block { ..hill.block, name: "river" }, varieties: [] }
+  expect_refused(
+    [wrong, river],
+    [season("2026-12-03", "2026-12-01")],
+    "the season 2026-12-03 to 2026-12-01 ends before it starts",
+  )
+  expect_refused(
+    [wrong, river],
+    [three_days()],
+    "the requirement of Mid in hill isn't a finite number above zero",
+  )
+  expect accumulate_by_season([hill, river], 0, [three_days()]) fails Mixup(mixup)
+    and mixup == :shared_file("hill/0.csv", "hill", "river")
+}
+
+test "names that differ in case are two varieties, and a near miss is short" {
+  near = Variety { name: "mid", requirement: 1.96 }
+  expect verdicts(history_of(full_rows(), [three_days()], [mid, near]).seasons[0])
+    == ["Mid met at 2026-12-03 08:00, 0 missing", "mid short by 0.00"]
 }
 
 test "two blocks may list one variety, and each judges it by its own chill" {

@@ -2,7 +2,7 @@
 
 mod common;
 
-use common::{run, run_on, Folder};
+use common::{broken_rows, full_rows, run, run_on, Folder};
 
 const SAMPLE: &str = concat!(env!("CARGO_MANIFEST_DIR"), "/../../sample");
 
@@ -87,6 +87,18 @@ river, all seasons
   Late: 0 met, 0 short, 1 unsure, 1 without data
 "
     );
+}
+
+#[test]
+fn a_near_miss_is_short_by_nothing_that_shows() {
+    let folder = Folder::with("near-miss", &[("hill/a.csv", &full_rows())]);
+    let output = folder
+        .report("0 --season 2026-12-01 2026-12-03 --variety hill Mid 1.5 --variety hill mid 1.96");
+    assert_eq!(output.code, 0);
+    let verdicts = "  Mid: met at 2026-12-03 08:00, with 0 h missing before it
+  mid: short by 0.00
+";
+    assert!(output.totals.contains(verdicts), "{}", output.totals);
 }
 
 #[test]
@@ -264,4 +276,98 @@ fn a_block_whose_spare_folder_cannot_be_reached_is_named() {
     let errors = output.errors;
     assert!(errors.starts_with("hill has no total: "), "{errors}");
     assert!(errors.contains("hill/spare"), "{errors}");
+}
+
+#[cfg(unix)]
+#[test]
+fn a_fault_in_a_folder_is_named_before_one_in_a_file() {
+    let full = full_rows();
+    let files = [
+        ("hill/a.csv", &full.replacen("6.0", "x", 1)[..]),
+        ("river/a.csv", &full),
+        ("valley/a.csv", &full),
+    ];
+    let folder = Folder::with("two-faults", &files);
+    std::os::unix::fs::symlink("unmounted", folder.join("river/spare")).unwrap();
+    let errors = format!(
+        "\
+river has no total: {}: No such file or directory (os error 2)
+hill has no total: {}:2: \"x\" isn't a temperature from -90 to 60 °C
+",
+        folder.path("river/spare"),
+        folder.path("hill/a.csv"),
+    );
+    let days = "  2026-12-01   0.00\n  2026-12-02   0.98\n  2026-12-03   1.96\n";
+    for (options, heading) in [
+        ("0", "valley"),
+        (
+            "0 --season 2026-12-01 2026-12-03",
+            "valley, 2026-12-01 to 2026-12-03",
+        ),
+    ] {
+        let output = folder.report(options);
+        assert_eq!(output.code, 1);
+        assert_eq!(output.totals, format!("{heading}\n{days}"));
+        assert_eq!(output.errors, errors);
+    }
+}
+
+fn write_stray_folders(test: &str) -> Folder {
+    let files = [
+        (".git/config", ""),
+        ("hill/a.csv", &broken_rows()),
+        ("hill/Spare/a.csv", &full_rows()),
+    ];
+    Folder::with(test, &files)
+}
+
+#[test]
+fn a_hidden_folder_is_a_block_and_one_named_spare_with_a_capital_is_passed_over() {
+    let output = write_stray_folders("stray").report("0");
+    assert_eq!(output.code, 1);
+    assert_eq!(
+        output.totals,
+        "\
+hill
+  2026-12-01   0.00
+  2026-12-02   0.00  (10 h missing)
+  2026-12-03   0.98
+  refused 10 h from 2026-12-02 00:00
+"
+    );
+    assert_eq!(
+        output.errors,
+        ".git has no total: there are no rows to count\n"
+    );
+}
+
+#[test]
+fn a_hidden_csv_file_is_a_station_file() {
+    let folder = write_stray_folders("hidden-file");
+    let hidden = folder.path("hill/._a.csv");
+    std::fs::write(&hidden, "junk").unwrap();
+    let output = folder.report("0");
+    assert_eq!((output.code, &output.totals[..]), (1, ""));
+    assert_eq!(
+        output.errors,
+        format!(
+            "\
+.git has no total: there are no rows to count
+hill has no total: {hidden}:1: there's no column named time
+"
+        )
+    );
+}
+
+#[cfg(unix)]
+#[test]
+fn a_block_whose_own_name_is_not_utf8_stops_every_total() {
+    use std::{ffi::OsStr, os::unix::ffi::OsStrExt};
+
+    let folder = write_stray_folders("block-name");
+    let file = folder.join(OsStr::from_bytes(b"rivi\xe8re/a.csv"));
+    common::write_station(&file, &full_rows());
+    let output = folder.report("0");
+    assert_eq!((output.code, &output.totals[..]), (1, ""));
+    assert_eq!(output.errors, "chill-report: rivi\u{fffd}re isn't UTF-8\n");
 }
