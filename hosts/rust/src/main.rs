@@ -1,27 +1,58 @@
 //! Prints the chill of an orchard whose folder has a folder of CSV files for each block.
 //! A block's folder may have a folder named `spare`, with a spare logger's files.
+//!
+//! `count` and `count_by_season` show the library's two calls.
 
 mod folders;
 mod options;
 mod print;
 mod sharing;
 
-use folders::{find_block_folders, find_files, to_text, utf8_paths};
+use folders::{find_block_folders, find_files, BlockFolder};
 use options::Options;
-use print::{print_chill, print_history};
-use sharing::check_paths_that_are_not_utf8;
-use std::collections::HashSet;
+use print::{print_chill, print_failure, print_history};
 use std::env;
 use std::error::Error;
-use std::fmt::Display;
 use std::path::Path;
 use std::process::ExitCode;
 use stet_chill::{
-    accumulate, accumulate_by_season, stet, Block, HistoryOutcome, Outcome, Planting,
+    accumulate, accumulate_by_season, stet, Block, Chill, History, HistoryOutcome, Outcome,
+    Planting, Problem, Season,
 };
 
 const USAGE: &str = "usage: chill-report FOLDER UTC_OFFSET_MINUTES \
                      [--season FIRST LAST]... [--variety BLOCK NAME PORTIONS]...";
+
+/// What one block got, from either call.
+enum Answer {
+    Whole(Chill),
+    BySeason(History),
+    Failed(Problem),
+}
+
+/// Counts each block from its first row to its last. The answers are in the order of the blocks.
+async fn count(orchard: &[Block], offset: i64) -> Result<Vec<Answer>, Box<dyn Error>> {
+    let reports = accumulate(orchard, offset).await?;
+    let answers = reports.into_iter().map(|report| match report.outcome {
+        Outcome::Counted(chill) => Answer::Whole(chill),
+        Outcome::Failed(problem) => Answer::Failed(problem),
+    });
+    Ok(answers.collect())
+}
+
+/// Counts each of a block's seasons from zero, and judges its varieties.
+async fn count_by_season(
+    orchard: &[Planting],
+    offset: i64,
+    seasons: &[Season],
+) -> Result<Vec<Answer>, Box<dyn Error>> {
+    let reports = accumulate_by_season(orchard, offset, seasons).await?;
+    let answers = reports.into_iter().map(|report| match report.outcome {
+        HistoryOutcome::Counted(history) => Answer::BySeason(history),
+        HistoryOutcome::Failed(problem) => Answer::Failed(problem),
+    });
+    Ok(answers.collect())
+}
 
 fn main() -> ExitCode {
     let args: Vec<String> = env::args().skip(1).collect();
@@ -53,72 +84,42 @@ async fn report(
         .parse()
         .map_err(|_| "the offset isn't a whole number of minutes")?;
     let folders = find_block_folders(folder)?;
-    for (block, _) in &options.varieties {
-        if !folders
-            .iter()
-            .any(|path| path.file_name() == Some(block.as_ref()))
-        {
-            return Err(format!("there's no block named {block}").into());
+    options.check_varieties(&folders)?;
+    let blocks: Vec<_> = folders.iter().map(|path| find_files(path)).collect();
+    sharing::check_paths_that_are_not_utf8(&blocks)?;
+
+    let mut orchard = Vec::new();
+    for block in &blocks {
+        orchard.push(block.to_planting(&options.varieties)?);
+        if let Some(fault) = &block.fault {
+            print_failure(block.name().display(), fault);
         }
     }
 
-    let mut code = ExitCode::SUCCESS;
-    let mut print_failure = |block: &str, problem: &dyn Display| {
-        eprintln!("{block} has no total: {problem}");
-        code = ExitCode::FAILURE;
-    };
-    let found: Vec<_> = folders.iter().map(|path| find_files(path)).collect();
-    check_paths_that_are_not_utf8(&found)?;
-
-    // A faulty block stays in the orchard, so that the library refuses any file that it shares.
-    let (mut orchard, mut faulty) = (Vec::new(), HashSet::new());
-    for block in &found {
-        let name = to_text(block.name())?;
-        let mut files = utf8_paths(&block.files);
-        if let Some(problem) = block.problem() {
-            print_failure(&name, &problem);
-            faulty.insert(name.clone());
-
-            // No file can have this path, so the library fails the block without reading the rest.
-            files.insert(0, format!("\0{name}"));
-        }
-        orchard.push(Block {
-            name,
-            files,
-            spare_files: utf8_paths(&block.spare_files),
-        });
-    }
-
-    if options.seasons.is_empty() && options.varieties.is_empty() {
-        for report in accumulate(&orchard, offset).await? {
-            match report.outcome {
-                Outcome::Counted(chill) => print_chill(&report.block, &chill),
-                Outcome::Failed(_) if faulty.contains(&report.block) => {}
-                Outcome::Failed(problem) => print_failure(&report.block, &problem),
-            }
-        }
+    let answers = if options.is_by_season() {
+        count_by_season(&orchard, offset, &options.seasons).await?
     } else {
-        let plantings: Vec<_> = orchard
-            .into_iter()
-            .map(|block| plant(block, options, &faulty))
-            .collect();
-        for report in accumulate_by_season(&plantings, offset, &options.seasons).await? {
-            match report.outcome {
-                HistoryOutcome::Counted(history) => print_history(&report.block, &history),
-                HistoryOutcome::Failed(_) if faulty.contains(&report.block) => {}
-                HistoryOutcome::Failed(problem) => print_failure(&report.block, &problem),
-            }
-        }
-    }
-    Ok(code)
+        let unplanted: Vec<_> = orchard.into_iter().map(|it| it.block).collect();
+        count(&unplanted, offset).await?
+    };
+    Ok(print_answers(&blocks, answers))
 }
 
-fn plant(block: Block, options: &Options, faulty: &HashSet<String>) -> Planting {
-    let varieties = options
-        .varieties
-        .iter()
-        .filter(|(name, _)| *name == block.name && !faulty.contains(name))
-        .map(|(_, variety)| variety.clone())
-        .collect();
-    Planting { block, varieties }
+/// Returns a code of failure if any block has no total.
+fn print_answers(blocks: &[BlockFolder], answers: Vec<Answer>) -> ExitCode {
+    let mut code = ExitCode::SUCCESS;
+    for (block, answer) in blocks.iter().zip(answers) {
+        let name = block.name().display();
+        match answer {
+            // Its fault was printed before the call, and says more than the library can.
+            _ if block.fault.is_some() => code = ExitCode::FAILURE,
+            Answer::Whole(chill) => print_chill(name, &chill),
+            Answer::BySeason(history) => print_history(name, &history),
+            Answer::Failed(problem) => {
+                print_failure(name, problem);
+                code = ExitCode::FAILURE;
+            }
+        }
+    }
+    code
 }

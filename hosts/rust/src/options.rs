@@ -1,5 +1,6 @@
 //! Reads the arguments that come after the folder and the offset.
 
+use std::path::PathBuf;
 use stet_chill::{Season, TimeDate, Variety};
 
 /// What's asked for by season. Each variety comes with the name of its block.
@@ -7,6 +8,26 @@ use stet_chill::{Season, TimeDate, Variety};
 pub struct Options {
     pub seasons: Vec<Season>,
     pub varieties: Vec<(String, Variety)>,
+}
+
+impl Options {
+    /// A variety with no season is by season too, so that the library says what's missing.
+    pub fn is_by_season(&self) -> bool {
+        !self.seasons.is_empty() || !self.varieties.is_empty()
+    }
+
+    /// Checks that each variety names the block of one of these folders.
+    pub fn check_varieties(&self, folders: &[PathBuf]) -> Result<(), String> {
+        for (name, _) in &self.varieties {
+            if !folders
+                .iter()
+                .any(|path| path.file_name() == Some(name.as_ref()))
+            {
+                return Err(format!("there's no block named {name}"));
+            }
+        }
+        Ok(())
+    }
 }
 
 pub fn parse(mut args: &[String]) -> Result<Options, String> {

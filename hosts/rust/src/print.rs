@@ -1,8 +1,13 @@
 //! Prints the library's answers.
 
+use std::fmt::Display;
 use stet_chill::{Chill, History, SeasonOutcome, Verdict};
 
-pub fn print_chill(heading: &str, chill: &Chill) {
+pub fn print_failure(block: impl Display, problem: impl Display) {
+    eprintln!("{block} has no total: {problem}");
+}
+
+pub fn print_chill(heading: impl Display, chill: &Chill) {
     println!("{heading}");
     for day in &chill.days {
         match day.missing_hours {
@@ -25,7 +30,7 @@ pub fn print_chill(heading: &str, chill: &Chill) {
     }
 }
 
-pub fn print_history(block: &str, history: &History) {
+pub fn print_history(block: impl Display, history: &History) {
     for report in &history.seasons {
         let heading = format!("{block}, {}", report.season);
         match &report.outcome {

@@ -1,6 +1,6 @@
 //! Checks for shared files among those that the library can't be asked about.
 
-use crate::folders::Found;
+use crate::folders::BlockFolder;
 use std::collections::HashMap;
 use std::fs;
 use std::hash::Hash;
@@ -8,7 +8,7 @@ use std::path::Path;
 use stet_chill::Mixup;
 
 /// The library can't be given such a path, so this checks that no other block has its file.
-pub fn check_paths_that_are_not_utf8(blocks: &[Found]) -> Result<(), String> {
+pub fn check_paths_that_are_not_utf8(blocks: &[BlockFolder]) -> Result<(), String> {
     let files = || {
         blocks
             .iter()
