@@ -1,11 +1,13 @@
 // Accumulates winter chill for the blocks of an orchard, from their weather stations' hourly files.
 
 import time
-import ./src/blocks { Block, HistoryOutcome, Outcome, Planting, Problem }
+import ./src/blocks { Block, HistoryOutcome, Outcome, Planting }
 import ./src/hours
-import ./src/listings { Mixup, check_separate, lists, look_up_orchard, paths_of }
+import ./src/listings { lists, look_up_orchard, paths_of }
+import ./src/problems { Problem }
 import ./src/requests { BadRequest, check_seasons, check_varieties }
 import ./src/seasons { Season }
+import ./src/sharing { Mixup, check_separate }
 
 // The result for one block.
 pub data Report { block: Text, outcome: Outcome }
@@ -56,7 +58,7 @@ export fn accumulate(orchard: [Block], utc_offset_minutes: time.Offset) waits ->
   claim if succeeds {
     every i, report in result {
       if report.outcome is :failed(:replaced(path)) {
-        paths_of(orchard[i]).has(path) and blocks.read_file failed Problem.replaced(_)
+        paths_of(orchard[i]).has(path) and listings.read_file failed Problem.replaced(_)
       }
     }
   }
@@ -64,7 +66,7 @@ export fn accumulate(orchard: [Block], utc_offset_minutes: time.Offset) waits ->
   // **Every time is read on the orchard's clock.**
   claim before hours.parse(_, offset) { offset == utc_offset_minutes }
 
-  claim never uses files except [blocks.look_up, blocks.count]
+  claim never uses files except [listings.look_up, blocks.count]
 
   found = look_up_orchard(orchard)
   check_separate(found)
@@ -137,7 +139,7 @@ export fn accumulate_by_season(
   claim if succeeds {
     every i, report in result {
       if report.outcome is :failed(:replaced(path)) {
-        paths_of(orchard[i].block).has(path) and blocks.read_file failed Problem.replaced(_)
+        paths_of(orchard[i].block).has(path) and listings.read_file failed Problem.replaced(_)
       }
     }
   }
@@ -147,9 +149,9 @@ export fn accumulate_by_season(
 
   // **A bad request is refused before any file is touched, and no other is.**
   claim (fails BadRequest(_)) == not is_good_request(orchard, seasons)
-  claim before blocks.look_up(_) { is_good_request(orchard, seasons) }
+  claim before listings.look_up(_) { is_good_request(orchard, seasons) }
 
-  claim never uses files except [blocks.look_up, blocks.count_by_season]
+  claim never uses files except [listings.look_up, blocks.count_by_season]
 
   check_seasons(seasons)
   for planting in orchard { check_varieties(planting) }
@@ -208,8 +210,8 @@ spec fn are_listed_apart(a: Block, b: Block) -> Bool {
 spec fn were_found_apart(a: Block, b: Block) -> Bool {
   every one in paths_of(a) {
     every other in paths_of(b) {
-      any blocks.look_up(first) returned :found(first_id) {
-        first == one and any blocks.look_up(second) returned :found(second_id) {
+      any listings.look_up(first) returned :found(first_id) {
+        first == one and any listings.look_up(second) returned :found(second_id) {
           second == other and first_id != second_id
         }
       }

@@ -1,17 +1,17 @@
 // Reads one block's files and works out its chill. Nothing here sees any other block.
 
-import io
-import system
 import tasks
 import time
 import ./gaps { Record }
 import ./hours { Hour }
+import ./listings { File, Listing, read_file }
 import ./merge { Conflict, Entry }
+import ./problems { Place, Problem }
 import ./seasons { History, Season }
+import ./spares
 import ./station { Fault }
 import ./totals { Chill }
 import ./varieties { Variety }
-import ./spares
 
 // An orchard block, and the paths of its station's files, in any order.
 pub data Block {
@@ -23,43 +23,6 @@ pub data Block {
 
 // A block, and the varieties to judge by its chill, of which there may be none.
 pub data Planting { block: Block, varieties: List<Variety> }
-
-// A block's name, and what was found at each of its paths. The first `main_count` are main files,
-// and the rest are spare. They're in one list so that every check of a block's files covers both.
-pub data Listing { name: Text, files: List<File>, main_count: Size } where main_count <= files.size
-
-pub data File { path: Text, lookup: Lookup }
-
-// A line of a file, counted from 1.
-pub data Place { path: Text, line: Size }
-
-Place is Shown {
-  fn text(self) -> Text { "{@path}:{@line}" }
-}
-
-// Why a block has no total.
-pub type Problem =
-  | unreadable(path: Text, reason: Text)
-  | bad_line(place: Place, fault: Fault)
-  // Two main rows, or two spare ones, give different temperatures for one hour.
-  | conflict(hour: Hour, first: Place, second: Place)
-  // The block has no files, main or spare, or they have only headings.
-  | no_rows
-  // The path came to lead to a different file during the call, so another call may succeed.
-  | replaced(path: Text)
-
-Problem is Shown {
-  fn text(self) -> Text {
-    match self {
-      :unreadable(_, reason) => reason
-      :bad_line(place, fault) => "{place}: {fault}"
-      :conflict(hour, first, second) =>
-        "{first} and {second} give different temperatures for {hour}"
-      :no_rows => "there are no rows to count"
-      :replaced(path) => "{path}: the file was replaced during the call, so try again"
-    }
-  }
-}
 
 // A block gets a total only if all of its files could be used.
 pub type Outcome = counted(Chill) | failed(Problem)
@@ -77,6 +40,7 @@ pub fn count(block: Listing, utc_offset_minutes: time.Offset) -> Outcome fails N
   claim never uses files except [read_record]
 
   record = read_record(block, utc_offset_minutes) catch Problem(problem) { return :failed(problem) }
+
   :counted(totals.accumulate(record))
 }
 
@@ -109,6 +73,7 @@ pub fn count_by_season(
   claim never uses files except [read_record]
 
   record = read_record(block, utc_offset_minutes) catch Problem(problem) { return :failed(problem) }
+
   :counted(seasons.accumulate(record, asked, varieties))
 }
 
@@ -177,80 +142,6 @@ fn merge_entries(entries: [Entry], files: [File]) -> Record? fails Problem {
 fn place_of(entry: Entry, files: [File]) -> Place {
   Place { path: files[entry.file].path, line: entry.row.line }
 }
-
-// Reads the file that was looked up, and no other. One that wasn't could be another block's.
-fn read_file(file: File) -> Text fails Problem | NoAnswer {
-  claim before io.open(path) { last to_path(file.path) returned given and given == path }
-  claim before io.File.read_all(opened, _) {
-    last io.File.stat(opened) returned stat
-      and file.lookup == :found(FileId { device: stat.device, inode: stat.inode })
-  }
-
-  claim if succeeds {
-    file.lookup is :found(_)
-      and last io.File.read_all returned contents
-      and result == contents.utf8_lossy()
-  }
-
-  // **It's called replaced just when a different file was found there,** earlier or once it's open.
-  claim (fails Problem.replaced(_))
-    == (file.lookup is :replaced or any io.File.stat returned stat {
-      file.lookup != :found(FileId { device: stat.device, inode: stat.inode })
-    })
-
-  claim if fails Problem.replaced(path) { path == file.path }
-  claim never uses files except [io.open, io.File.stat, io.File.read_all]
-
-  id = match file.lookup {
-    :found(id) => id
-    :unknown(reason) => fail Problem.unreadable(file.path, reason)
-    :replaced => fail Problem.replaced(file.path)
-  }
-
-  give_way()
-
-  {
-    opened = io.open(to_path(file.path))
-    if id_of(opened.stat()) != id { fail Problem.replaced(file.path) }
-
-    // Loggers often write a degree sign in Latin-1, in the heading of a column that isn't used.
-    opened.read_all().utf8_lossy()
-  } catch io.Error(e) {
-    if e.reason is :canceled { fail NoAnswer {} }
-    fail Problem.unreadable(file.path, e.unquoted())
-  }
-}
-
-// What identifies a file, whichever path or link leads to it.
-pub data FileId { device: Int, inode: Int }
-
-fn id_of(stat: io.Stat) -> FileId { FileId { device: stat.device, inode: stat.inode } }
-
-// What was found at one of a block's paths. It's `replaced` if two lookups found different files.
-pub type Lookup = found(FileId) | unknown(reason: Text) | replaced
-
-pub fn look_up(path: Str) -> Lookup fails NoAnswer {
-  claim before io.stat(opened) { last to_path(path) returned given and given == opened }
-  claim if succeeds and result is :found(id) {
-    last io.stat returned some(stat) and stat.device == id.device and stat.inode == id.inode
-  }
-
-  claim if succeeds { result is not :replaced }
-
-  give_way()
-  found = io.stat(to_path(path)) catch e { return :unknown(e.unquoted()) }
-  stat = found else return :unknown(io.Error { path, reason: :missing }.unquoted())
-  :found(id_of(stat))
-}
-
-// File operations block the caller's thread, so this hands it back between them, once the call has
-// held it for a millisecond.
-fn give_way() fails NoAnswer {
-  if not tasks.yield_now() { fail NoAnswer {} }
-}
-
-// The app that calls the library chooses the files, and it could read any of them itself.
-fn to_path(path: Str) -> Path { system.any_path(path) }
 
 // The terms of the claims above.
 

@@ -1,21 +1,23 @@
-// Checks that no two blocks have the same name, or list the same file.
+// Finds which file is at each of a block's paths, and reads a file only if it's still that one.
+// Nothing else in the library touches the disk.
 
-import ./blocks { Block, File, FileId, Listing }
+import io
+import system
+import tasks
+import ./blocks { Block }
+import ./problems { Problem }
 
-// A mistake in the list of blocks, which could put one block's readings under another's name.
-pub type Mixup =
-  | repeated_name(Text)
-  // One file is listed for two blocks, by the same path or through another that leads to it.
-  | shared_file(path: Text, first_block: Text, second_block: Text)
+// A block's name, and what was found at each of its paths. The first `main_count` are main files,
+// and the rest are spare. They're in one list so that every check of a block's files covers both.
+pub data Listing { name: Text, files: List<File>, main_count: Size } where main_count <= files.size
 
-Mixup is Shown {
-  fn text(self) -> Text {
-    match self {
-      :repeated_name(name) => "two blocks are named {name}"
-      :shared_file(path, first, second) => "{path} is listed for both {first} and {second}"
-    }
-  }
-}
+pub data File { path: Text, lookup: Lookup }
+
+// What was found at one of a block's paths. It's `replaced` if two lookups found different files.
+pub type Lookup = found(FileId) | unknown(reason: Text) | replaced
+
+// What identifies a file, whichever path or link leads to it.
+pub data FileId { device: Int, inode: Int }
 
 // Looks up every path, and then every path again. A removed file's inode is soon given to a new
 // one, so two paths only share a file if both kept that identity over the same stretch of time.
@@ -36,7 +38,7 @@ fn look_up_files(block: Block) -> Listing fails NoAnswer {
   paths = block.files + block.spare_files
   Listing {
     name: block.name,
-    files: paths.map(path => File { path, lookup: blocks.look_up(path) }),
+    files: paths.map(path => File { path, lookup: look_up(path) }),
     main_count: block.files.size,
   }
 }
@@ -62,59 +64,86 @@ fn confirm_files(listing: Listing) -> Listing fails NoAnswer {
 fn confirm(file: File) -> File fails NoAnswer {
   // **It's called replaced just when this lookup finds a different file.**
   claim if succeeds and file.lookup is :found(first) {
-    last blocks.look_up(path) returned again
+    last look_up(path) returned again
       and path == file.path
       and (result.lookup is :replaced) == (again is :found(second) and second != first)
   }
 
   if file.lookup is not :found(_) { return file }
 
-  lookup = blocks.look_up(file.path)
+  lookup = look_up(file.path)
   if lookup is :found(_) and lookup != file.lookup { return File { ..file, lookup: :replaced } }
 
   File { ..file, lookup }
 }
 
-// The name of the block that lists each file.
-type ByPath = Map<Text, Text>
-type ById = Map<FileId, Text>
-
-pub fn check_separate(listings: [Listing]) fails Mixup {
-  // **Two blocks that have a name or a file in common are refused, and no others are.**
-  claim succeeds == every i in 0..listings.size {
-    every j in 0..i { are_separate(listings[j], listings[i]) }
+pub fn look_up(path: Str) -> Lookup fails NoAnswer {
+  claim before io.stat(opened) { last to_path(path) returned given and given == opened }
+  claim if succeeds and result is :found(id) {
+    last io.stat returned some(stat) and stat.device == id.device and stat.inode == id.inode
   }
 
-  // Paths are compared too, since a logger may create or replace a file between two lookups.
-  var names = Set<Text>(), by_path: ByPath = Map(), by_id: ById = Map()
-  for i, listing in listings {
-    invariant every name: Text {
-      names.has(name) == any j in 0..i { listings[j].name == name }
-    }
+  claim if succeeds { result is not :replaced }
 
-    invariant every j in 0..i {
-      every k in 0..j { are_separate(listings[k], listings[j]) }
-    }
+  give_way()
+  found = io.stat(to_path(path)) catch e { return :unknown(e.unquoted()) }
+  stat = found else return :unknown(io.Error { path, reason: :missing }.unquoted())
+  :found(id_of(stat))
+}
 
-    invariant are_all_owned(listings, i, by_path, by_id)
-    invariant are_owners_right(listings, i, by_path, by_id)
+// Reads the file that was looked up, and no other. One that wasn't could be another block's.
+pub fn read_file(file: File) -> Text fails Problem | NoAnswer {
+  claim before io.open(path) { last to_path(file.path) returned given and given == path }
+  claim before io.File.read_all(opened, _) {
+    last io.File.stat(opened) returned stat
+      and file.lookup == :found(FileId { device: stat.device, inode: stat.inode })
+  }
 
-    if not names.add(listing.name) { fail Mixup.repeated_name(listing.name) }
+  claim if succeeds {
+    file.lookup is :found(_)
+      and last io.File.read_all returned contents
+      and result == contents.utf8_lossy()
+  }
 
-    for n, file in listing.files {
-      invariant are_all_owned(listings, i, by_path, by_id)
-      invariant every m in 0..n { is_owned(listing.files[m], listing.name, by_path, by_id) }
-      invariant are_owners_right(listings, i + 1, by_path, by_id)
+  // **It's called replaced just when a different file was found there,** earlier or once it's open.
+  claim (fails Problem.replaced(_))
+    == (file.lookup is :replaced or any io.File.stat returned stat {
+      file.lookup != :found(FileId { device: stat.device, inode: stat.inode })
+    })
 
-      path_owner = by_path.get_or_insert(file.path, listing.name)
-      if path_owner != listing.name { fail Mixup.shared_file(file.path, path_owner, listing.name) }
+  claim if fails Problem.replaced(path) { path == file.path }
+  claim never uses files except [io.open, io.File.stat, io.File.read_all]
 
-      :found(id) = file.lookup else continue
-      id_owner = by_id.get_or_insert(id, listing.name)
-      if id_owner != listing.name { fail Mixup.shared_file(file.path, id_owner, listing.name) }
-    }
+  id = match file.lookup {
+    :found(id) => id
+    :unknown(reason) => fail Problem.unreadable(file.path, reason)
+    :replaced => fail Problem.replaced(file.path)
+  }
+
+  give_way()
+
+  {
+    opened = io.open(to_path(file.path))
+    if id_of(opened.stat()) != id { fail Problem.replaced(file.path) }
+
+    // Loggers often write a degree sign in Latin-1, in the heading of a column that isn't used.
+    opened.read_all().utf8_lossy()
+  } catch io.Error(e) {
+    if e.reason is :canceled { fail NoAnswer {} }
+    fail Problem.unreadable(file.path, e.unquoted())
   }
 }
+
+fn id_of(stat: io.Stat) -> FileId { FileId { device: stat.device, inode: stat.inode } }
+
+// File operations block the caller's thread, so this hands it back between them, once the call has
+// held it for a millisecond.
+fn give_way() fails NoAnswer {
+  if not tasks.yield_now() { fail NoAnswer {} }
+}
+
+// The app that calls the library chooses the files, and it could read any of them itself.
+fn to_path(path: Str) -> Path { system.any_path(path) }
 
 // The terms of the claims above.
 
@@ -123,13 +152,10 @@ pub fn check_separate(listings: [Listing]) fails Mixup {
 spec fn was_looked_up(file: File) -> Bool {
   match file.lookup {
     :unknown(_) => true
-    :found(_) => any blocks.look_up(path) returned lookup {
-      path == file.path and lookup == file.lookup
-    }
-    :replaced => any blocks.look_up(one) returned :found(first) {
-      one == file.path and any blocks.look_up(other) returned :found(second) {
-        other == file.path and first != second
-      }
+    :found(_) => any look_up(path) returned lookup { path == file.path and lookup == file.lookup }
+    :replaced => any look_up(one) returned :found(first) {
+      one == file.path
+        and any look_up(other) returned :found(second) { other == file.path and first != second }
     }
   }
 }
@@ -139,9 +165,8 @@ spec fn was_looked_up(file: File) -> Bool {
 spec fn has_changed(earlier: File, file: File) -> Bool {
   file.lookup is :replaced
     and (earlier.lookup is :replaced
-      or (earlier.lookup is :found(first) and any blocks.look_up(path) returned :found(second) {
-        path == file.path and second != first
-      }))
+      or (earlier.lookup is :found(first)
+        and any look_up(path) returned :found(second) { path == file.path and second != first }))
 }
 
 pub spec fn lists(listing: Listing, block: Block) -> Bool {
@@ -152,40 +177,3 @@ pub spec fn lists(listing: Listing, block: Block) -> Bool {
 }
 
 pub spec fn paths_of(block: Block) -> [Text] { block.files + block.spare_files }
-
-pub spec fn are_separate(a: Listing, b: Listing) -> Bool {
-  a.name != b.name and every one in a.files {
-    every other in b.files { not is_same_file(one, other) }
-  }
-}
-
-spec fn is_same_file(a: File, b: File) -> Bool {
-  a.path == b.path or (a.lookup is :found(_) and a.lookup == b.lookup)
-}
-
-spec fn is_owned(file: File, name: Str, by_path: ByPath, by_id: ById) -> Bool {
-  by_path.get(file.path) == name and if file.lookup is :found(id) { by_id.get(id) == name }
-}
-
-// Each file of the first `count` blocks is recorded as that block's.
-spec fn are_all_owned(listings: [Listing], count: Int, by_path: ByPath, by_id: ById) -> Bool {
-  every i in 0..min(count, listings.size) {
-    every file in listings[i].files { is_owned(file, listings[i].name, by_path, by_id) }
-  }
-}
-
-// Each recorded owner is one of the first `count` blocks, and lists that file.
-spec fn are_owners_right(listings: [Listing], count: Int, by_path: ByPath, by_id: ById) -> Bool {
-  end = min(count, listings.size)
-  paths_are_right = every path, owner in by_path {
-    any i in 0..end {
-      listings[i].name == owner and any file in listings[i].files { file.path == path }
-    }
-  }
-
-  paths_are_right and every id, owner in by_id {
-    any i in 0..end {
-      listings[i].name == owner and any file in listings[i].files { file.lookup == :found(id) }
-    }
-  }
-}
