@@ -1,9 +1,10 @@
 // Accumulates winter chill for the blocks of an orchard, from their weather stations' hourly files.
 
 import time
-import ./src/blocks { Block, HistoryOutcome, Outcome, Planting }
+import ./src/blocks { Block, Planting }
 import ./src/hours
 import ./src/listings { lists, look_up_orchard, paths_of }
+import ./src/outcomes { HistoryOutcome, Outcome }
 import ./src/problems { Problem }
 import ./src/requests { BadRequest, check_seasons, check_varieties }
 import ./src/seasons { Season }
@@ -49,7 +50,7 @@ export fn accumulate(orchard: [Block], utc_offset_minutes: time.Offset) waits ->
   }
 
   // **The files that are read are the ones that were found apart.**
-  claim before blocks.count(listing, _) {
+  claim before outcomes.count(listing, _) {
     last check_separate(checked) returned _ and checked.has(listing)
   }
 
@@ -66,7 +67,7 @@ export fn accumulate(orchard: [Block], utc_offset_minutes: time.Offset) waits ->
   // **Every time is read on the orchard's clock.**
   claim before hours.parse(_, offset) { offset == utc_offset_minutes }
 
-  claim never uses files except [listings.look_up, blocks.count]
+  claim never uses files except [listings.look_up, outcomes.count]
 
   found = look_up_orchard(orchard)
   check_separate(found)
@@ -84,7 +85,8 @@ export fn accumulate(orchard: [Block], utc_offset_minutes: time.Offset) waits ->
       }
     }
 
-    reports.push(Report { block: block.name, outcome: blocks.count(found[i], utc_offset_minutes) })
+    outcome = outcomes.count(found[i], utc_offset_minutes)
+    reports.push(Report { block: block.name, outcome })
   }
 
   reports
@@ -109,7 +111,7 @@ export fn accumulate_by_season(
     }
   }
 
-  claim before blocks.count_by_season(_, _, asked, _) { asked == seasons }
+  claim before outcomes.count_by_season(_, _, asked, _) { asked == seasons }
 
   // **No file counts for two blocks.**
   claim if succeeds {
@@ -131,7 +133,7 @@ export fn accumulate_by_season(
   }
 
   // **The files that are read are the ones that were found apart.**
-  claim before blocks.count_by_season(listing, _, _, _) {
+  claim before outcomes.count_by_season(listing, _, _, _) {
     last check_separate(checked) returned _ and checked.has(listing)
   }
 
@@ -151,7 +153,7 @@ export fn accumulate_by_season(
   claim (fails BadRequest(_)) == not is_good_request(orchard, seasons)
   claim before listings.look_up(_) { is_good_request(orchard, seasons) }
 
-  claim never uses files except [listings.look_up, blocks.count_by_season]
+  claim never uses files except [listings.look_up, outcomes.count_by_season]
 
   check_seasons(seasons)
   for planting in orchard { check_varieties(planting) }
@@ -174,7 +176,7 @@ export fn accumulate_by_season(
       }
     }
 
-    outcome = blocks.count_by_season(found[i], utc_offset_minutes, seasons, planting.varieties)
+    outcome = outcomes.count_by_season(found[i], utc_offset_minutes, seasons, planting.varieties)
     reports.push(HistoryReport { block: planting.block.name, outcome })
   }
 
@@ -184,13 +186,13 @@ export fn accumulate_by_season(
 // The terms of the claims above.
 
 spec fn is_outcome_of(block: Block, outcome: Outcome) -> Bool {
-  any blocks.count(given, _) returned counted {
+  any outcomes.count(given, _) returned counted {
     lists(given, block) and identical(counted, outcome)
   }
 }
 
 spec fn is_history_of(planting: Planting, outcome: HistoryOutcome) -> Bool {
-  any blocks.count_by_season(given, _, _, varieties) returned counted {
+  any outcomes.count_by_season(given, _, _, varieties) returned counted {
     lists(given, planting.block)
       and identical(varieties, planting.varieties)
       and identical(counted, outcome)

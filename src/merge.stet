@@ -1,9 +1,11 @@
-// Joins the rows of one block's files, which may overlap and come in any order.
+// Joins the rows of a block's main files, or of its spare ones, which may overlap and come in any
+// order.
 
 import ./gaps { Reading, Record }
 import ./station { Row }
 
-// A row, and the position of its file among the block's files.
+// A row, and the position of its file among those that are joined, which are either a block's main
+// files or its spare ones.
 pub data Entry { file: Size, row: Row }
 
 // Two rows that give different temperatures for one hour.

@@ -32,8 +32,9 @@ Fault is Shown {
 pub data BadLine { line: Size, fault: Fault }
 
 // Returns the rows in the order that they're written. If the file says which block a row is from,
-// that has to be `block`.
-pub fn parse(text: Str, block: Str, utc_offset_minutes: time.Offset) -> List<Row> fails BadLine {
+// that has to be `block_name`.
+pub fn parse(text: Str, block_name: Str, utc_offset_minutes: time.Offset) -> List<Row>
+    fails BadLine {
   // **A row is kept once its time has been read,** whether or not it has a temperature.
   claim if succeeds { result.size == hours.parse.calls.size }
   claim if succeeds {
@@ -54,7 +55,7 @@ pub fn parse(text: Str, block: Str, utc_offset_minutes: time.Offset) -> List<Row
     if reader.row.size != headings.size { fail bad_csv(line, :wrong_cell_count) }
     if columns.block is some(column) {
       name = unicode.trim(reader.row[column])
-      if name != block { fail BadLine { line, fault: :other_block(name) } }
+      if name != block_name { fail BadLine { line, fault: :other_block(name) } }
     }
 
     written = unicode.trim(reader.row[columns.time])

@@ -6,8 +6,9 @@ import sim
 import system { FakeDisk }
 import tasks
 import /chill { Report, accumulate, accumulate_by_season }
-import /src/blocks { Block, Outcome, Planting }
+import /src/blocks { Block, Planting }
 import /src/hours { Hour }
+import /src/outcomes { Outcome }
 import /src/varieties { Variety }
 import ./helpers {
   chill_of, full_file, full_rows, message, missing, outcome_of, portions, rows, three_days,

@@ -3,7 +3,8 @@
 import system { FakeDisk }
 import time
 import /chill { accumulate }
-import /src/blocks { Block, Outcome }
+import /src/blocks { Block }
+import /src/outcomes { Outcome }
 import /src/seasons { Season }
 import /src/totals { Chill }
 

@@ -9,7 +9,7 @@ import /src/requests { BadRequest }
 import /src/seasons { History, Season, SeasonReport, Tally }
 import /src/totals { Chill }
 import /src/varieties { Variety }
-import ../src/sharing { Mixup }
+import /src/sharing { Mixup }
 import ./helpers { full_rows, missing, portions, refused, rows, season, three_days, write_block }
 
 with Fs, Disk, FileInfo, FileControl = FakeDisk.new()

@@ -6,7 +6,7 @@ import /src/blocks { Block, Planting }
 import /src/seasons { Season, SeasonOutcome }
 import /src/totals { Chill }
 import /src/varieties { Variety }
-import ../src/problems { Problem }
+import /src/problems { Problem }
 import ./helpers {
   broken_rows, chill_of, filled, full_rows, portions, refused, rows, season, three_days,
   write_block,
