@@ -14,9 +14,9 @@ pub type Outcome = counted(Chill) | failed(Problem)
 pub fn count(listing: Listing, utc_offset_minutes: time.Offset) -> Outcome fails NoAnswer {
   // **The block gets the chill of its own record, or the problem that reading it had.**
   claim before read_record(given, _) { given == listing }
-  claim before totals.accumulate(record) { last read_record returned found and found == record }
+  claim before totals.count_record(record) { last read_record returned found and found == record }
   claim if succeeds and result is :counted(chill) {
-    last totals.accumulate returned accumulated and identical(chill, accumulated)
+    last totals.count_record returned made and identical(chill, made)
   }
 
   claim if succeeds and result is :counted(_) { was_all_found(listing) }
@@ -27,7 +27,7 @@ pub fn count(listing: Listing, utc_offset_minutes: time.Offset) -> Outcome fails
     return :failed(problem)
   }
 
-  :counted(totals.accumulate(record))
+  :counted(totals.count_record(record))
 }
 
 // A block gets its seasons only if all of its files could be used, even those outside every season.
@@ -43,7 +43,7 @@ pub fn count_by_season(
 
   // **The block gets the seasons of its own record, or the problem that reading it had.**
   claim before read_record(given, _) { given == listing }
-  claim before seasons.accumulate(record, counted, judged) {
+  claim before seasons.count_history(record, counted, judged) {
     last read_record returned found
       and found == record
       and counted == asked
@@ -51,7 +51,7 @@ pub fn count_by_season(
   }
 
   claim if succeeds and result is :counted(history) {
-    last seasons.accumulate returned accumulated and identical(history, accumulated)
+    last seasons.count_history returned made and identical(history, made)
   }
 
   claim if succeeds and result is :counted(_) { was_all_found(listing) }
@@ -62,5 +62,5 @@ pub fn count_by_season(
     return :failed(problem)
   }
 
-  :counted(seasons.accumulate(record, asked, varieties))
+  :counted(seasons.count_history(record, asked, varieties))
 }

@@ -35,14 +35,15 @@ pub data VarietyReport { variety: Text, verdict: Verdict }
 // How many of the seasons gave a variety each verdict, or none. One that's repeated counts again.
 pub data Tally { variety: Text, met: Int, short: Int, unsure: Int, no_data: Int }
 
-pub fn accumulate(record: Record, seasons: [Season], varieties: [Variety]) -> History {
+// Counts each season of a block's record, and tallies the verdicts of each variety.
+pub fn count_history(record: Record, seasons: [Season], varieties: [Variety]) -> History {
   proved require can_be_counted(seasons, varieties)
 
   // **A season's answer doesn't depend on the others,** and the seasons stay in order.
   claim result.seasons.size == seasons.size
   claim every i, report in result.seasons {
     report.season == seasons[i]
-      and identical(report.outcome, count(gaps.fill(record), seasons[i], varieties))
+      and identical(report.outcome, count_season(gaps.fill(record), seasons[i], varieties))
   }
 
   // **A season has no data just when it has no reading.**
@@ -80,14 +81,14 @@ pub fn accumulate(record: Record, seasons: [Season], varieties: [Variety]) -> Hi
   }
 
   reports =
-    seasons.map(season => SeasonReport { season, outcome: count(series, season, varieties) })
+    seasons.map(season => SeasonReport { season, outcome: count_season(series, season, varieties) })
   History {
     seasons: reports,
     tallies: List.filled_by(varieties.size, i => tally(reports, i, varieties[i].name)),
   }
 }
 
-fn count(whole: Series, season: Season, varieties: [Variety]) -> SeasonOutcome {
+fn count_season(whole: Series, season: Season, varieties: [Variety]) -> SeasonOutcome {
   proved require season.first.day_number() <= season.last.day_number(), whole.is_sorted()
   proved require every variety in varieties { variety.requirement > 0.0 }
 
@@ -151,13 +152,7 @@ fn count(whole: Series, season: Season, varieties: [Variety]) -> SeasonOutcome {
   if series.temperatures.is_empty() { return :no_data }
 
   hourly = totals.by_hour(series.temperatures)
-  chill = Chill {
-    days: totals.by_day(hourly, first, last),
-    filled: series.filled,
-    refused: series.refused,
-    spare: spares.runs(series.temperatures),
-  }
-
+  chill = Chill(series, hourly, first, last)
   :counted(chill, varieties.map(variety => VarietyReport {
     variety: variety.name,
     verdict: judge(variety.requirement, hourly, first, last),

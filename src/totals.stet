@@ -1,7 +1,7 @@
 // Turns one block's temperatures into its running total, by hour and by day.
 
 import time
-import ./gaps { FilledGap, Reading, Record, RefusedGap }
+import ./gaps { FilledGap, Reading, Record, RefusedGap, Series }
 import ./hours { HourNumber }
 import ./model { Model }
 import ./spares { SpareRun }
@@ -27,7 +27,8 @@ pub data Chill {
   spare: List<SpareRun>,
 }
 
-pub fn accumulate(record: Record) -> Chill {
+// Counts a block's whole record, from its first row to its last.
+pub fn count_record(record: Record) -> Chill {
   // **Never decreases.**
   claim every i in 1..result.days.size { result.days[i - 1].portions <= result.days[i].portions }
 
@@ -54,8 +55,22 @@ pub fn accumulate(record: Record) -> Chill {
   claim spares.are_unbroken(result.spare)
 
   series = gaps.fill(record)
+  hourly = by_hour(series.temperatures)
+  Chill(series, hourly, record.first, record.last)
+}
+
+// Puts together the chill of the hours from `first` to `last`, from their series and its totals.
+pub fn Chill.new(
+  take series: Series,
+  hourly: [Total],
+  first: HourNumber,
+  last: HourNumber,
+) -> Chill {
+  proved require first <= last, is_in_order(hourly, first, last), never_falls(hourly)
+  proved require series.is_sorted()
+
   Chill {
-    days: by_day(by_hour(series.temperatures), record.first, record.last),
+    days: by_day(hourly, first, last),
     filled: series.filled,
     refused: series.refused,
     spare: spares.runs(series.temperatures),

@@ -7,7 +7,7 @@ fn cold(first: HourNumber, hours: Size) -> List<Reading> {
 }
 
 fn chill_of(readings: [Reading]) -> Chill {
-  accumulate(Record { first: readings[0].hour, last: readings[readings.size - 1].hour, readings })
+  count_record(Record { first: readings[0].hour, last: readings[readings.size - 1].hour, readings })
 }
 
 // At 6 °C the first portion is banked in the 29th hour.
@@ -42,7 +42,7 @@ test "the days agree with a plain version" (first: i8, spells: List<Spell>) {
     }
   }
 
-  chill = accumulate(Record { first, last: first + slots.size - 1, readings })
+  chill = count_record(Record { first, last: first + slots.size - 1, readings })
   expected = plain.days(first, slots)
   expect chill.days.size == expected.size
   for i, (number, portions, missing) in expected {
