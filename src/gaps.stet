@@ -58,7 +58,7 @@ pub fn fill(record: Record) -> Series {
 
   // **Each hour counts once,** as a temperature or as missing.
   claim every reading in readings { result.temperatures.has(reading) }
-  claim is_in_order(result.temperatures, record.first, record.last)
+  claim is_sorted_within(result.temperatures, record.first, record.last)
   claim result.temperatures.size + result.refused.sum(gap => gap.hours)
     == record.last + 1 - record.first
   claim every gap in result.refused { is_unused(gap, result.temperatures) }
@@ -77,7 +77,7 @@ pub fn fill(record: Record) -> Series {
   var next = Int(record.first)
   for i, reading in record.readings {
     invariant next == if i == 0 { record.first } else { readings[i - 1].hour + 1 }
-    invariant is_in_order(temperatures, record.first, next - 1)
+    invariant is_sorted_within(temperatures, record.first, next - 1)
     invariant temperatures.size + refused.sum(gap => gap.hours) == next - record.first
     invariant every gap in refused {
       gap.first.number() + gap.hours <= next and is_unused(gap, temperatures)
@@ -150,7 +150,7 @@ pub fn Series.within(self, first: HourNumber, last: HourNumber) -> Series {
   proved require first <= last, @is_sorted()
 
   // **It has the temperatures of these hours, and no others.**
-  claim is_in_order(result.temperatures, first, last)
+  claim is_sorted_within(result.temperatures, first, last)
   claim every used in result.temperatures { @temperatures.has(used) }
   claim every used in @temperatures {
     if first <= used.hour <= last { result.temperatures.has(used) }
@@ -180,7 +180,7 @@ pub fn Series.within(self, first: HourNumber, last: HourNumber) -> Series {
 }
 
 fn missing_runs(temperatures: [Reading], first: HourNumber, last: HourNumber) -> List<RefusedGap> {
-  proved require first <= last, is_in_order(temperatures, first, last)
+  proved require first <= last, is_sorted_within(temperatures, first, last)
   claim are_the_missing_runs(result, temperatures, first, last)
 
   var runs = List<RefusedGap>(), next = Int(first)
@@ -324,12 +324,14 @@ spec fn are_apart(filled: [FilledGap]) -> Bool {
   }
 }
 
-pub spec fn Series.is_sorted(self) -> Bool {
-  are_apart(@filled)
-    and every i in 1..@temperatures.size { @temperatures[i - 1].hour < @temperatures[i].hour }
+// The readings are in order of time, with one an hour at most. A Record's `where` says so again,
+// since that runs and can't call a spec function.
+pub spec fn is_sorted(readings: [Reading]) -> Bool {
+  every i in 1..readings.size { readings[i - 1].hour < readings[i].hour }
 }
 
-pub spec fn is_in_order(readings: [Reading], first: Int, last: Int) -> Bool {
-  (every reading in readings { first <= reading.hour <= last })
-    and every i in 1..readings.size { readings[i - 1].hour < readings[i].hour }
+spec fn is_sorted_within(readings: [Reading], first: Int, last: Int) -> Bool {
+  is_sorted(readings) and every reading in readings { first <= reading.hour <= last }
 }
+
+pub spec fn Series.is_sorted(self) -> Bool { is_sorted(@temperatures) and are_apart(@filled) }

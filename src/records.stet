@@ -23,10 +23,10 @@ pub fn read_record(listing: Listing, utc_offset_minutes: time.Offset) -> Record
 
   // **The main files' rows are backed up by the spare files',** and never the other way around.
   claim if succeeds {
-    last spares.back_up(usual, backup) returned some(joined)
+    last spares.back_up(main_record, spare_record) returned some(joined)
       and joined == result
-      and is_record_of(listing.files[..listing.main_count], usual)
-      and is_record_of(listing.files[listing.main_count..], backup)
+      and is_record_of(listing.files[..listing.main_count], main_record)
+      and is_record_of(listing.files[listing.main_count..], spare_record)
   }
 
   // **It's told to try again only if one of its own files was found to be replaced.**
@@ -38,9 +38,9 @@ pub fn read_record(listing: Listing, utc_offset_minutes: time.Offset) -> Record
   // Every file is read before any rows are compared, so a bad one is reported before a conflict.
   main_entries = read_entries(main_files, listing.name, utc_offset_minutes)
   spare_entries = read_entries(spare_files, listing.name, utc_offset_minutes)
-  main = merge_entries(main_entries, main_files)
-  spare = merge_entries(spare_entries, spare_files)
-  spares.back_up(main, spare) else fail Problem.no_rows
+  main_record = merge_entries(main_entries, main_files)
+  spare_record = merge_entries(spare_entries, spare_files)
+  spares.back_up(main_record, spare_record) else fail Problem.no_rows
 }
 
 fn read_entries(files: [File], block_name: Str, utc_offset_minutes: time.Offset) -> List<Entry>

@@ -1,6 +1,6 @@
 // Takes a spare logger's readings for the hours that a block's main stations missed.
 
-import ./gaps { Reading, Record }
+import ./gaps { Reading, Record, is_sorted }
 import ./hours { Hour }
 
 // An unbroken run of hours whose temperatures were taken from spare files.
@@ -36,12 +36,13 @@ pub fn back_up(take main: Record?, spare: Record?) -> Record? {
   // This shows that the readings are always in the order that a Record requires.
   claim never panics
 
-  backup = spare else return main
-  usual = main else Record { first: backup.first, last: backup.last, readings: [] }
+  spare_record = spare else return main
+  main_record = main
+    else Record { first: spare_record.first, last: spare_record.last, readings: [] }
   Record {
-    first: min(usual.first, backup.first),
-    last: max(usual.last, backup.last),
-    readings: interleave(usual.readings, backup.readings),
+    first: min(main_record.first, spare_record.first),
+    last: max(main_record.last, spare_record.last),
+    readings: interleave(main_record.readings, spare_record.readings),
   }
 }
 
@@ -110,12 +111,6 @@ pub fn runs(temperatures: [Reading]) -> List<SpareRun> {
 
 spec fn readings_of(record: Record?) -> [Reading] {
   if record is some(given) { given.readings } else { [] }
-}
-
-spec fn is_sorted(readings: [Reading]) -> Bool {
-  every j in 0..readings.size {
-    every k in 0..j { readings[k].hour < readings[j].hour }
-  }
 }
 
 spec fn has_hour(hour: Int, readings: [Reading]) -> Bool {

@@ -66,7 +66,7 @@ pub fn Chill.new(
   first: HourNumber,
   last: HourNumber,
 ) -> Chill {
-  proved require first <= last, is_in_order(hourly, first, last), never_falls(hourly)
+  proved require first <= last, is_sorted_within(hourly, first, last), never_falls(hourly)
   proved require series.is_sorted()
 
   Chill {
@@ -102,7 +102,7 @@ pub fn by_hour(temperatures: [Reading]) -> List<Total> {
 
 // Lists every day from that of hour `first` to that of hour `last`.
 pub fn by_day(totals: [Total], first: HourNumber, last: HourNumber) -> List<Day> {
-  proved require first <= last, is_in_order(totals, first, last), never_falls(totals)
+  proved require first <= last, is_sorted_within(totals, first, last), never_falls(totals)
   claim every i in 1..result.size { result[i - 1].portions <= result[i].portions }
   claim are_the_days(result, first, last, totals)
 
@@ -143,7 +143,7 @@ pub fn latest(totals: [Total]) -> F64 { totals.last()?.portions else 0.0 }
 
 // The terms of the claims above.
 
-pub spec fn is_in_order(totals: [Total], first: Int, last: Int) -> Bool {
+pub spec fn is_sorted_within(totals: [Total], first: Int, last: Int) -> Bool {
   (every total in totals { first <= total.hour <= last })
     and every i in 1..totals.size { totals[i - 1].hour < totals[i].hour }
 }

@@ -19,7 +19,7 @@ pub type Verdict =
 pub fn judge(requirement: F64, hourly: [Total], first: HourNumber, last: HourNumber) -> Verdict {
   proved require requirement > 0.0,
     first <= last,
-    totals.is_in_order(hourly, first, last),
+    totals.is_sorted_within(hourly, first, last),
     totals.never_falls(hourly)
   claim is_right(result, requirement, hourly, first, last)
 
