@@ -4,11 +4,11 @@ import time
 import ./src/blocks { Block, Planting }
 import ./src/hours
 import ./src/listings { lists, look_up_orchard, paths_of }
+import ./src/mixups { Mixup, check_separate }
 import ./src/outcomes { HistoryOutcome, Outcome }
 import ./src/problems { Problem }
 import ./src/requests { BadRequest, check_seasons, check_varieties }
 import ./src/seasons { Season }
-import ./src/sharing { Mixup, check_separate }
 
 // The result for one block.
 pub data Report { block: Text, outcome: Outcome }

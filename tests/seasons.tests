@@ -5,11 +5,11 @@ import tasks
 import time
 import /chill { HistoryReport, accumulate, accumulate_by_season }
 import /src/blocks { Block, Planting }
+import /src/mixups { Mixup }
 import /src/requests { BadRequest }
 import /src/seasons { History, Season, SeasonReport, Tally }
 import /src/totals { Chill }
 import /src/varieties { Variety }
-import /src/sharing { Mixup }
 import ./helpers { full_rows, missing, portions, refused, rows, season, three_days, write_block }
 
 with Fs, Disk, FileInfo, FileControl = FakeDisk.new()

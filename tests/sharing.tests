@@ -3,7 +3,7 @@
 import system { FakeDisk }
 import /chill { accumulate, accumulate_by_season }
 import /src/blocks { Block, Planting }
-import /src/sharing { Mixup }
+import /src/mixups { Mixup }
 import ./helpers { broken_rows, full_rows, outcome_of, three_days, write_block, write_hours }
 
 with Fs, Disk, FileInfo, FileControl = FakeDisk.new()

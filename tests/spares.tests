@@ -3,10 +3,10 @@
 import system { FakeDisk }
 import /chill { accumulate, accumulate_by_season }
 import /src/blocks { Block, Planting }
+import /src/problems { Problem }
 import /src/seasons { Season, SeasonOutcome }
 import /src/totals { Chill }
 import /src/varieties { Variety }
-import /src/problems { Problem }
 import ./helpers {
   broken_rows, chill_of, filled, full_rows, portions, refused, rows, season, three_days,
   write_block,

@@ -1,4 +1,7 @@
 // Checks that no two blocks have the same name, or list the same file.
+//
+// The crate orders a call's kinds of failure by the names of their modules, and an app can see that
+// order. So this module's name has to sort before that of requests.stet.
 
 import ./listings { File, FileId, Listing }
 
