@@ -1,4 +1,7 @@
 // Writes the station files that tests share, and puts the library's answers in words.
+//
+// These take Text and not Str, or a thorough run would damage their arguments as if they were input
+// to the library.
 
 import system { FakeDisk }
 import time
@@ -11,7 +14,7 @@ import /src/totals { Chill }
 with Fs, Disk, FileInfo, FileControl = FakeDisk.new()
 
 // Returns a row for each hour from `first` through `last`.
-pub fn rows(first: Str, last: Str, cell: Str = "6.0", zone: Str = "") -> Text {
+pub fn rows(first: Text, last: Text, cell: Text = "6.0", zone: Text = "") -> Text {
   numbered_rows(hour_number(first), hour_number(last) + 1, cell, zone)
 }
 
@@ -33,24 +36,24 @@ fn hour_number(hour: Str) -> Int {
 }
 
 // The 72 hours of `three_days`, which are on lines 2 to 73 of a file.
-pub fn full_rows(cell: Str = "6.0") -> Text { rows("2026-12-01 00:00", "2026-12-03 23:00", cell) }
+pub fn full_rows(cell: Text = "6.0") -> Text { rows("2026-12-01 00:00", "2026-12-03 23:00", cell) }
 
 // The full rows, less the first ten of the second day.
 pub fn broken_rows() -> Text {
   full_rows().replace(rows("2026-12-02 00:00", "2026-12-02 09:00"), "")
 }
 
-pub fn with_headings(text: Str) -> Text { "time,temp_c\n{text}" }
+pub fn with_headings(text: Text) -> Text { "time,temp_c\n{text}" }
 
 pub fn full_file() -> Text { with_headings(full_rows()) }
 
 // Writes a file with a row for each hour from `first` up to `end`, counted from the start of 1970.
-pub fn write_hours(path: Str, first: u8, end: u8, celsius: Int) {
+pub fn write_hours(path: Text, first: u8, end: u8, celsius: Int) {
   Fs.write_file(path, with_headings(numbered_rows(first, end, "{celsius}")))
 }
 
 // Writes a file for each text of rows, as in hill/0.csv and hill/spare/0.csv.
-pub fn write_block(name: Str, main: [Text], spare: [Text] = []) -> Block {
+pub fn write_block(name: Text, main: [Text], spare: [Text] = []) -> Block {
   Block { name, files: write_files(name, main), spare_files: write_files("{name}/spare", spare) }
 }
 
@@ -73,7 +76,7 @@ pub fn message(outcome: Outcome) -> Text {
   "{problem}"
 }
 
-pub fn season(first: Str, last: Str) -> Season { Season { first: date(first), last: date(last) } }
+pub fn season(first: Text, last: Text) -> Season { Season { first: date(first), last: date(last) } }
 
 fn date(text: Str) -> time.Date { time.Date.parse(text) else panic("the date is valid") }
 
