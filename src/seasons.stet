@@ -80,6 +80,11 @@ pub fn count_history(record: Record, seasons: [Season], varieties: [Variety]) ->
     }
   }
 
+  // Filling gaps neither adds a spare reading nor drops one.
+  prove every hour: Int {
+    spares.has_spare(hour, series.temperatures) == spares.has_spare(hour, record.readings)
+  }
+
   reports =
     seasons.map(season => SeasonReport { season, outcome: count_season(series, season, varieties) })
   History {
